@@ -1,0 +1,14 @@
+# Notes
+
+## Open questions about the spec
+- **What does "where every output came from" mean for a function that the package can't see into?** A sort or a running total returns plain values, so which input became which output can't be known. An origin says what can be: the original position of an unselected item, or else the group, the position in the function's output and the place that it filled. To follow single items through a function, the caller numbers them first.
+- **Should the function run when nothing is selected?** It doesn't, since no place was vacated for its output. So an empty range isn't a way to insert items.
+- **Which policies are wanted?** The spec names none. Here the first places, the last places or evenly spread ones close or grow. No policy drops an output or brings back a replaced item, and a call is strict unless it says otherwise.
+
+## Rules that must always hold
+1. Items that I didn't select keep their values and their order among themselves.
+2. A function that changes nothing gives me back my original list.
+3. Everything that my function returns is in the result once, in the order it was returned, and only in places that its own group vacated.
+4. When lengths differ, only my policy decides which places close or grow. If it refuses, the call fails and names the group.
+5. The result says truthfully where each of its items came from.
+6. A nested selection never takes in an item that the outer one left out, and never mixes two of its groups.

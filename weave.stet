@@ -6,83 +6,92 @@
 
 pub module
 
-import ./groups { gather }
+// Items that are given to the function together.
+pub data Group {
+  keys: List<Text>,    // The key that each call of group_by gave them, outermost first.
+  places: List<Size>,  // Their positions in the original list, in order.
+}
 
-// Some of a list's items, in groups that are named by keys of type K. It borrows the list, and
-// never changes it. `keys` has the key of each item's group, or none for an item that isn't
-// selected.
-pub type Selection<T, K: Owned> { items: [T], keys: List<K?> } where keys.size == items.size
+// Some of a list's items, in groups. It borrows the list, and never changes it.
+pub type Selection<T> { items: [T], pub readonly groups: List<Group> }
 
-// The key of the only group in a selection that hasn't been split.
-pub type Ungrouped = selection
+// The function returned a different number of items than this group has places. Keys are kept as
+// text since one function can't fail with two versions of a generic type, so a caller couldn't
+// otherwise use selections with different types of key side by side.
+pub data LengthMismatch { group: Group, returned: Size }
 
-// Keeps group_by from being called on groups, where it would forget their keys and mix them.
-trait IsUngrouped {}
-
-pub Ungrouped is IsUngrouped
-
-// The function returned a different number of items than it was given, for the group with this key.
-pub data LengthMismatch<K> { key: K, given: Size, returned: Size }
-
-LengthMismatch<K: Shown> is Shown {
+LengthMismatch is Shown {
   fn text(self) -> Text {
-    "{@key}: the function was given {@given.with_noun("item", "items")} and returned {@returned}"
+    name = if @group.keys.is_empty() { "the selection" } else { "group {@group.keys.join(" / ")}" }
+    given = @group.places.size.with_noun("item", "items")
+    "{name} has {given}, but the function returned {@returned}"
   }
 }
 
 pub data Woven<T> { items: List<T> }
 
 // Selects a whole list, as one group.
-pub fn select<T>(items: [T]) -> Selection<T, Ungrouped> {
-  Selection { items, keys: List.filled(items.size, some(Ungrouped.selection)) }
+pub fn select<T>(items: [T]) -> Selection<T> {
+  var groups = List<Group>()
+  add_group(edit groups, [], List.filled_by(items.size, place => place))
+  Selection { items, groups }
 }
 
-// Narrows the selection to the items that pass a test, which only sees those that are selected.
-pub fn Selection.matching<T, K: Copy + Owned, E>(
-  take self,
-  passes: fn(T) -> Bool fails E,
-) -> Selection<T, K> fails E {
-  @rekeyed((key, item) => if passes(item) { some(key) } else { none })
-}
-
-// Splits the selection into a group for each key. A group's items needn't be next to each other.
-pub fn Selection.group_by<T, K: IsUngrouped + Owned, NewKey: Owned, E>(
-  take self,
-  key_of: fn(T) -> NewKey fails E,
-) -> Selection<T, NewKey> fails E {
-  @rekeyed((_, item) => some(key_of(item)))
-}
-
-// Gives each selected item a new key, in the list's order, or leaves it out if that is none.
-fn Selection.rekeyed<T, K: Owned, NewKey: Owned, E>(
-  take self,
-  new_key: fn(K, T) -> NewKey? fails E,
-) -> Selection<T, NewKey> fails E {
-  keys = List.filled_by(@items.size, at => new_key(try @keys[at], @items[at]))
-  Selection { items: @items, keys }
-}
-
-// Runs transform on each group, and puts what it returns in that group's places. The groups are
-// taken in the order of their first items, and none is empty. The first failure ends the call.
-pub fn Selection.apply<T: Copy, K: Key + Copy + Owned, E>(
-  self,
-  transform: fn(take List<T>) -> List<T> fails E,
-) -> Woven<T> fails LengthMismatch<K> | E {
-  grouping = gather(@keys)
-  var outputs = List<List<T>>()
-  for group in grouping.groups {
-    output = transform(group.places.map(place => @items[place]))
-    if output.size != group.places.size {
-      fail LengthMismatch { key: group.key, given: group.places.size, returned: output.size }
-    }
-
-    outputs.push(output)
+// Narrows each group to the items that pass a test.
+pub fn Selection.matching<T, E>(take self, passes: fn(T) -> Bool fails E) -> Selection<T> fails E {
+  var groups = List<Group>()
+  for group in @groups {
+    add_group(edit groups, group.keys, group.places.filter(place => passes(@items[place])))
   }
 
-  items = List.filled_by(@items.size, place => match grouping.members[place] {
-    none => @items[place]
-    some(member) => outputs[member.group][member.rank]
-  })
+  Selection { items: @items, groups }
+}
+
+// Narrows each group to its items from number start up to, but not including, number end. It counts
+// a group's own items, from 0. Groups differ in size, so a range may go past a group's last item.
+pub fn Selection.range(take self, start: Int, end: Int = Int.max_value()) -> Selection<T> {
+  require 0 <= start <= end
+
+  var groups = List<Group>()
+  for group in @groups {
+    size = group.places.size
+    add_group(edit groups, group.keys, group.places[min(start, size)..min(end, size)])
+  }
+
+  Selection { items: @items, groups }
+}
+
+// Splits each group into one for each key, in the order in which the keys first appear. Keys are
+// compared as values, and their text only names the groups.
+pub fn Selection.group_by<T, K: Key + Copy + Shown, E>(
+  take self,
+  key_of: fn(T) -> K fails E,
+) -> Selection<T> fails E {
+  var groups = List<Group>()
+  for group in @groups {
+    for key, places in group.places.group_by(place => key_of(@items[place])) {
+      add_group(edit groups, group.keys + ["{key}"], places)
+    }
+  }
+
+  Selection { items: @items, groups }
+}
+
+// A group with no items is left out, since it would have no place for the function's output.
+fn add_group(edit groups: List<Group>, take keys: List<Text>, take places: List<Size>) {
+  if not places.is_empty() { groups.push(Group { keys, places }) }
+}
+
+// Runs transform on each group in turn, and puts what it returns in that group's places. The first
+// failure ends the call.
+pub fn Selection.apply<T: Copy, E>(self, transform: fn(take List<T>) -> List<T> fails E) -> Woven<T>
+    fails LengthMismatch | E {
+  var items = copy @items
+  for group in @groups {
+    output = transform(group.places.map(place => @items[place]))
+    if output.size != group.places.size { fail LengthMismatch { group, returned: output.size } }
+    for rank, place in group.places { items[place] = output[rank] }
+  }
 
   Woven { items }
 }

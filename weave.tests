@@ -35,8 +35,15 @@ test "the function isn't run when nothing is selected" {
 
 test "a call is strict about lengths" {
   evens = select([2, 3, 4]).matching(is_even)
-  expect evens.apply(_ => [0]) fails LengthMismatch { given: 2, returned: 1, .. }
-  expect evens.apply(part => part + [0]) fails LengthMismatch { given: 2, returned: 3, .. }
+  expect evens.apply(_ => [0]) fails LengthMismatch {
+    group: Group { keys: [], places: [0, 2] },
+    returned: 1,
+  }
+
+  expect evens.apply(part => part + [0]) fails LengthMismatch {
+    group: Group { keys: [], places: [0, 2] },
+    returned: 3,
+  }
 }
 
 test "the caller's own failures pass through" {
@@ -55,7 +62,7 @@ const sales: List<Sale> = [
   Sale { customer: "ann", amount: 4 },
 ]
 
-fn by_customer() -> Selection<Sale, Text> { select(sales).group_by(sale => sale.customer) }
+fn by_customer() -> Selection<Sale> { select(sales).group_by(sale => sale.customer) }
 
 fn running_totals(part: [Sale]) -> List<Sale> {
   var total = 0
@@ -83,9 +90,9 @@ test "the function runs once for each group, in the order of their first items" 
   expect calls == [[5, -2], [10, 1, 4], [7]]
 }
 
-test "a key may itself be none" {
-  woven = select([1, 2, 3, 4]).group_by(n => if is_even(n) { some(0) } else { none })
-  expect woven.apply(part => part.reversed()).items == [3, 4, 1, 2]
+test "keys that differ make different groups, even if they print alike" {
+  keys: List<List<Text>> = [["a, b"], ["a", "b"], ["a, b"]]
+  expect select(keys).group_by(key => key).groups.map(group => group.places) == [[0, 2], [1]]
 }
 
 test "a strict call names the first offending group, and runs no later one" {
@@ -93,14 +100,67 @@ test "a strict call names the first offending group, and runs no later one" {
   expect by_customer().apply(part => {
     call_count += 1
     [part[0], part[0]]
-  }) fails LengthMismatch { key: "ann", given: 3, returned: 2 }
+  }) fails LengthMismatch { group: Group { keys: ["ann"], places: [1, 4, 5] }, returned: 2 }
 
   expect call_count == 2
 }
 
-test "a mismatch reads as a sentence" {
-  expect "{LengthMismatch<Text> { key: "ann", given: 3, returned: 2 }}"
-    == "ann: the function was given 3 items and returned 2"
-  expect "{LengthMismatch { key: Ungrouped.selection, given: 1, returned: 0 }}"
-    == "selection: the function was given 1 item and returned 0"
+fn message(keys: List<Text>, places: List<Size>, returned: Size) -> Text {
+  "{LengthMismatch { group: Group { keys, places }, returned }}"
+}
+
+test message {
+  [], [4], 0                 => "the selection has 1 item, but the function returned 0"
+  ["ann", "2026"], [1, 4], 3 => "group ann / 2026 has 2 items, but the function returned 3"
+}
+
+fn reversed_between(start: Int, end: Int) -> List<Int> {
+  select([0, 1, 2, 3, 4]).range(start, end).apply(part => part.reversed()).items
+}
+
+test reversed_between {
+  1, 4               => [0, 3, 2, 1, 4]
+  0, 5               => [4, 3, 2, 1, 0]
+  3, Int.max_value() => [0, 1, 2, 4, 3]
+  2, 2               => [0, 1, 2, 3, 4]
+  5, 9               => [0, 1, 2, 3, 4]
+}
+
+test "a nested range counts the selected items, and a nested test looks inside the range" {
+  numbers = [1, 2, 3, 4, 6, 8]
+  first_two_evens = select(numbers).matching(is_even).range(0, 2)
+  expect first_two_evens.apply(part => part.map(n => -n)).items == [1, -2, 3, -4, 6, 8]
+  evens_of_first_two = select(numbers).range(0, 2).matching(is_even)
+  expect evens_of_first_two.apply(part => part.map(n => -n)).items == [1, -2, 3, 4, 6, 8]
+}
+
+test "a range applies to each group, and a group that it empties is left alone" {
+  var calls = List<List<Int>>()
+  _ = by_customer().range(1).apply(part => {
+    calls.push(amounts(part))
+    part
+  })
+
+  expect calls == [[-2], [1, 4]]
+}
+
+test "nested groups with the same inner key stay apart" {
+  nested = by_customer().group_by(sale => is_even(sale.amount))
+  expect amounts(nested.apply(running_totals).items) == [5, 10, -2, 7, 1, 14]
+}
+
+test "a nested group is named by both of its keys" {
+  nested = by_customer().group_by(sale => is_even(sale.amount))
+  expect nested.apply(part => [part[0]]) fails LengthMismatch {
+    group: Group { keys: ["ann", "true"], places: [1, 5] },
+    returned: 1,
+  }
+}
+
+test "the function may make a selection of its own" {
+  woven = by_customer().apply(part => {
+    select(part).matching(sale => is_even(sale.amount)).apply(evens => evens.reversed()).items
+  })
+
+  expect amounts(woven.items) == [5, 4, -2, 7, 1, 10]
 }

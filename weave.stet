@@ -6,6 +6,11 @@
 
 pub module
 
+import ./policy { outputs_before }
+
+// Which of a group's places close or grow: :first, :last, :evenly, or :refuse to fail instead.
+pub type Policy = policy.Policy
+
 // Items that are given to the function together.
 pub data Group {
   keys: List<Text>,    // The key that each call of group_by gave them, outermost first.
@@ -15,9 +20,9 @@ pub data Group {
 // Some of a list's items, in groups. It borrows the list, and never changes it.
 pub type Selection<T> { items: [T], pub readonly groups: List<Group> }
 
-// The function returned a different number of items than this group has places. Keys are kept as
-// text since one function can't fail with two versions of a generic type, so a caller couldn't
-// otherwise use selections with different types of key side by side.
+// The function returned too few or too many items for this group, and the policy was to refuse.
+// This is why keys are kept as text: one function can't fail with two versions of a generic type,
+// so a caller couldn't otherwise use selections with different types of key side by side.
 pub data LengthMismatch { group: Group, returned: Size }
 
 LengthMismatch is Shown {
@@ -82,16 +87,44 @@ fn add_group(edit groups: List<Group>, take keys: List<Text>, take places: List<
   if not places.is_empty() { groups.push(Group { keys, places }) }
 }
 
-// Runs transform on each group in turn, and puts what it returns in that group's places. The first
-// failure ends the call.
-pub fn Selection.apply<T: Copy, E>(self, transform: fn(take List<T>) -> List<T> fails E) -> Woven<T>
-    fails LengthMismatch | E {
-  var items = copy @items
-  for group in @groups {
+// Runs transform on each group in turn, and puts what it returns in that group's places, in order.
+// If that is fewer items than it was given, `close` says which places close, and if it's more,
+// `grow` says which grow. The first failure ends the call.
+pub fn Selection.apply<T: Copy, E>(
+  self,
+  transform: fn(take List<T>) -> List<T> fails E,
+  close: Policy = :refuse,
+  grow: Policy = :refuse,
+) -> Woven<T> fails LengthMismatch | E {
+  var outputs = List<List<T>>(), shares = List<Share?>.filled(@items.size, none)
+  for number, group in @groups {
     output = transform(group.places.map(place => @items[place]))
-    if output.size != group.places.size { fail LengthMismatch { group, returned: output.size } }
-    for rank, place in group.places { items[place] = output[rank] }
+    chosen = if output.size < group.places.size { close } else { grow }
+    if chosen == :refuse and output.size != group.places.size {
+      fail LengthMismatch { group, returned: output.size }
+    }
+
+    for rank, place in group.places {
+      shares[place] = Share {
+        group: number,
+        start: outputs_before(chosen, group.places.size, output.size, rank),
+        end: outputs_before(chosen, group.places.size, output.size, rank + 1),
+      }
+    }
+
+    outputs.push(output)
+  }
+
+  var items = List<T>()
+  for place, entry in shares {
+    match entry {
+      none => items.push(@items[place])
+      some(share) => items.extend(outputs[share.group][share.start..share.end])
+    }
   }
 
   Woven { items }
 }
+
+// The part of a group's output that goes in one of its places.
+data Share { group: Size, start: Size, end: Size }

@@ -164,3 +164,31 @@ test "the function may make a selection of its own" {
 
   expect amounts(woven.items) == [5, 4, -2, 7, 1, 10]
 }
+
+// Replaces the three dots in "a.b.c.d" with some digits.
+fn dots_replaced(digits: Str, close: Policy, grow: Policy) -> Text {
+  letters = "a.b.c.d".char_list()
+  woven = select(letters).matching(c => c == '.').apply(_ => digits.char_list(), close, grow)
+  woven.items.map(c => "{c}").join("")
+}
+
+test dots_replaced {
+  "12", :first, :refuse      => "ab1c2d"
+  "12", :last, :refuse       => "a1b2cd"
+  "1", :evenly, :refuse      => "a1bcd"
+  "", :last, :refuse         => "abcd"
+  "12345", :refuse, :first   => "a123b4c5d"
+  "12345", :refuse, :last    => "a1b2c345d"
+  "123456", :refuse, :evenly => "a12b34c56d"
+  "123", :evenly, :first     => "a1b2c3d"
+}
+
+test "allowing one direction doesn't allow the other" {
+  expect dots_replaced("1234", :last, :refuse) fails LengthMismatch { returned: 4, .. }
+  expect dots_replaced("12", :refuse, :last) fails LengthMismatch { returned: 2, .. }
+}
+
+test "one group can close while another grows" {
+  woven = by_customer().apply(part => [part[0], part[0]], close: :first, grow: :last)
+  expect amounts(woven.items) == [5, 5, 7, 7, 10, 10]
+}

@@ -33,7 +33,25 @@ LengthMismatch is Shown {
   }
 }
 
-pub data Woven<T> { items: List<T> }
+// Where an item of the result came from. A place is a position in the original list.
+pub type Origin =
+  // It wasn't selected, and is the item that was at this place.
+  | kept(place: Size)
+  // It's item number `output` of what the function returned for `groups[group]`, and was put in
+  // this place. Another item may have been there before, as after a sort.
+  | made(place: Size, group: Size, output: Size)
+
+// The new list. `origins[i]` says where `items[i]` came from, and `groups` are the selection's.
+pub data Woven<T> { items: List<T>, origins: List<Origin>, groups: List<Group> }
+
+// An item, with the position that it had in its list.
+pub data Numbered<T> { place: Size, item: T }
+
+// Pairs each item with its position. The package can't see into a function, so to learn which item
+// a sort or a filter put where, select from this list.
+pub fn numbered<T: Copy>(items: [T]) -> List<Numbered<T>> {
+  List.filled_by(items.size, place => Numbered { place, item: items[place] })
+}
 
 // Selects a whole list, as one group.
 pub fn select<T>(items: [T]) -> Selection<T> {
@@ -115,16 +133,29 @@ pub fn Selection.apply<T: Copy, E>(
     outputs.push(output)
   }
 
-  var items = List<T>()
-  for place, entry in shares {
-    match entry {
-      none => items.push(@items[place])
-      some(share) => items.extend(outputs[share.group][share.start..share.end])
-    }
-  }
+  origins = lay_out(shares)
+  items = origins.map(origin => match origin {
+    :kept(place) => @items[place]
+    :made(_, group, output) => outputs[group][output]
+  })
 
-  Woven { items }
+  Woven { items, origins, groups: @groups }
 }
 
 // The part of a group's output that goes in one of its places.
 data Share { group: Size, start: Size, end: Size }
+
+// Lists what goes in each place in turn. A place with no share wasn't selected.
+fn lay_out(shares: [Share?]) -> List<Origin> {
+  var origins = List<Origin>()
+  for place, entry in shares {
+    match entry {
+      none => origins.push(:kept(place))
+      some(share) => for output in share.start..share.end {
+        origins.push(:made(place, share.group, output))
+      }
+    }
+  }
+
+  origins
+}

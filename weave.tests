@@ -192,3 +192,30 @@ test "one group can close while another grows" {
   woven = by_customer().apply(part => [part[0], part[0]], close: :first, grow: :last)
   expect amounts(woven.items) == [5, 5, 7, 7, 10, 10]
 }
+
+test "the result says where each item came from" {
+  // The odd group's first place closes, and the even group's only place grows.
+  woven = select([1, 50, 2, 3, 5])
+    .matching(n => n < 10)
+    .group_by(is_even)
+    .apply(part => [part[0] * 10, part[0] * 100], close: :first, grow: :last)
+
+  expect woven.items == [50, 20, 200, 10, 100]
+  expect woven.origins == [
+    :kept(place: 1),
+    :made(place: 2, group: 1, output: 0),
+    :made(place: 2, group: 1, output: 1),
+    :made(place: 3, group: 0, output: 0),
+    :made(place: 4, group: 0, output: 1),
+  ]
+
+  expect woven.groups
+    == [Group { keys: ["false"], places: [0, 3, 4] }, Group { keys: ["true"], places: [2] }]
+}
+
+test "numbered items can be followed through a sort" {
+  rows = numbered([8, 7, 4, 8, 2])
+  woven =
+    select(rows).matching(row => is_even(row.item)).apply(part => part.sorted_by(row => row.item))
+  expect woven.items.map(row => (row.item, row.place)) == [(2, 4), (7, 1), (4, 2), (8, 0), (8, 3)]
+}

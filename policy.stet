@@ -10,8 +10,12 @@ pub type Policy =
 // Returns how many items of the output go in the places before number rank. So that place gets the
 // items from there up to the answer for rank + 1.
 pub fn outputs_before(policy: Policy, place_count: Size, output_count: Size, rank: Size) -> Size {
-  require rank <= place_count
+  require place_count > 0 and rank <= place_count
   require policy != :refuse or output_count == place_count
+  claim result <= output_count
+  claim every output in 0..output_count {
+    (output < result) == (rank_for(policy, place_count, output_count, output) < rank)
+  }
 
   if rank == 0 { return 0 }
   if rank == place_count { return output_count }
@@ -20,5 +24,17 @@ pub fn outputs_before(policy: Policy, place_count: Size, output_count: Size, ran
     :first => max(output_count - (place_count - rank), 0)
     :last => min(rank, output_count)
     :evenly => output_count.mul_div(rank, place_count, :ceiling) else never
+  }
+}
+
+// What each policy means: the rank of the place that gets item number `output`.
+pub spec fn rank_for(policy: Policy, place_count: Int, output_count: Int, output: Int) -> Int {
+  claim if place_count > 0 and 0 <= output < output_count { 0 <= result < place_count }
+
+  if output_count == place_count or output_count <= 0 { return output }
+  match policy {
+    :first => max(place_count - output_count + output, 0)
+    :last | :refuse => min(output, place_count - 1)
+    :evenly => output * place_count / output_count
   }
 }

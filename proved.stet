@@ -1,0 +1,30 @@
+// This file is only here for its proofs. The package's users can't import it.
+import ./policy { Policy, outputs_before }
+import ./weave
+
+// How many items the place with this rank gets.
+pub fn share_size(policy: Policy, place_count: Size, output_count: Size, rank: Size) -> Int {
+  require rank < place_count
+  require policy != :refuse or output_count == place_count
+
+  // No place closes unless the output is shorter, and none grows unless it's longer.
+  claim if output_count >= place_count { result >= 1 }
+  claim if output_count <= place_count { 0 <= result <= 1 }
+
+  spec extra = output_count - place_count
+
+  claim if extra < 0 and policy == :first { (result == 0) == (rank < -extra) }
+  claim if extra < 0 and policy == :last { (result == 0) == (rank >= output_count) }
+  claim if extra > 0 and policy == :first {
+    result == if rank == 0 { 1 + extra } else { 1 }
+  }
+
+  claim if extra > 0 and policy == :last {
+    result == if rank == place_count - 1 { 1 + extra } else { 1 }
+  }
+
+  claim if policy == :evenly { 0 <= result - output_count / place_count <= 1 }
+
+  outputs_before(policy, place_count, output_count, rank + 1)
+    - outputs_before(policy, place_count, output_count, rank)
+}

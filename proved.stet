@@ -1,6 +1,6 @@
 // This file is only here for its proofs. The package's users can't import it.
 import ./policy { Policy, outputs_before }
-import ./weave
+import ./weave { Selection }
 
 // How many items the place with this rank gets.
 pub fn share_size(policy: Policy, place_count: Size, output_count: Size, rank: Size) -> Int {
@@ -27,4 +27,15 @@ pub fn share_size(policy: Policy, place_count: Size, output_count: Size, rank: S
 
   outputs_before(policy, place_count, output_count, rank + 1)
     - outputs_before(policy, place_count, output_count, rank)
+}
+
+// A function that takes a closure is only proved for the closures that it's given. These look their
+// answers up in tables, so they stand for any test and any key.
+
+pub fn matching(take selection: Selection<Int>, passing: Set<Int>) -> Selection<Int> {
+  selection.matching(item => passing.has(item))
+}
+
+pub fn group_by(take selection: Selection<Int>, keys: Map<Int, Int>) -> Selection<Int> {
+  selection.group_by(item => keys.get(item) else item)
 }

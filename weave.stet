@@ -6,19 +6,19 @@
 
 pub module
 
+import ./grouping { add_group, are_apart, are_sound, is_within, narrows, rise_below }
 import ./policy { outputs_before }
 
 // Which of a group's places close or grow: :first, :last, :evenly, or :refuse to fail instead.
 pub type Policy = policy.Policy
 
-// Items that are given to the function together.
-pub data Group {
-  keys: List<Text>,    // The key that each call of group_by gave them, outermost first.
-  places: List<Size>,  // Their positions in the original list, in order.
-}
+// Items that are given to the function together. `keys` has the key that each call of group_by gave
+// them, outermost first, and `places` has their positions in the original list, in order.
+pub type Group = grouping.Group
 
 // Some of a list's items, in groups. It borrows the list, and never changes it.
 pub type Selection<T> { items: [T], pub readonly groups: List<Group> }
+  claim are_sound(@groups, @items.size)
 
 // The function returned too few or too many items for this group, and the policy was to refuse.
 // This is why keys are kept as text: one function can't fail with two versions of a generic type,
@@ -55,6 +55,8 @@ pub fn numbered<T: Copy>(items: [T]) -> List<Numbered<T>> {
 
 // Selects a whole list, as one group.
 pub fn select<T>(items: [T]) -> Selection<T> {
+  claim identical(result.items, items)
+
   var groups = List<Group>()
   add_group(edit groups, [], List.filled_by(items.size, place => place))
   Selection { items, groups }
@@ -62,8 +64,14 @@ pub fn select<T>(items: [T]) -> Selection<T> {
 
 // Narrows each group to the items that pass a test.
 pub fn Selection.matching<T, E>(take self, passes: fn(T) -> Bool fails E) -> Selection<T> fails E {
+  claim if succeeds {
+    identical(result.items, old @items) and narrows(result.groups, old @groups)
+  }
+
   var groups = List<Group>()
-  for group in @groups {
+  for done, group in @groups {
+    invariant are_sound(groups, @items.size) and narrows(groups, @groups[..done])
+
     add_group(edit groups, group.keys, group.places.filter(place => passes(@items[place])))
   }
 
@@ -74,9 +82,12 @@ pub fn Selection.matching<T, E>(take self, passes: fn(T) -> Bool fails E) -> Sel
 // a group's own items, from 0. Groups differ in size, so a range may go past a group's last item.
 pub fn Selection.range(take self, start: Int, end: Int = Int.max_value()) -> Selection<T> {
   require 0 <= start <= end
+  claim identical(result.items, old @items) and narrows(result.groups, old @groups)
 
   var groups = List<Group>()
-  for group in @groups {
+  for done, group in @groups {
+    invariant are_sound(groups, @items.size) and narrows(groups, @groups[..done])
+
     size = group.places.size
     add_group(edit groups, group.keys, group.places[min(start, size)..min(end, size)])
   }
@@ -90,19 +101,31 @@ pub fn Selection.group_by<T, K: Key + Copy + Shown, E>(
   take self,
   key_of: fn(T) -> K fails E,
 ) -> Selection<T> fails E {
+  claim if succeeds {
+    identical(result.items, old @items) and narrows(result.groups, old @groups)
+  }
+
   var groups = List<Group>()
-  for group in @groups {
-    for key, places in group.places.group_by(place => key_of(@items[place])) {
+  for done, group in @groups {
+    invariant are_sound(groups, @items.size) and narrows(groups, @groups[..done])
+
+    places_by_key = group.places.group_by(place => key_of(@items[place]))
+    for key, places in places_by_key {
+      invariant are_sound(groups, @items.size) and narrows(groups, @groups[..done + 1])
+      invariant every earlier in groups {
+        every place in earlier.places {
+          not (group.places.has(place) and _rest.has(key_of(@items[place])))
+        }
+      }
+
+      prove identical(places, group.places.filter(place => key_of(@items[place]) == key))
+      prove rise_below(places, @items.size) and is_within(places, group.places)
+      prove every earlier in groups { are_apart(earlier.places, places) }
       add_group(edit groups, group.keys + ["{key}"], places)
     }
   }
 
   Selection { items: @items, groups }
-}
-
-// A group with no items is left out, since it would have no place for the function's output.
-fn add_group(edit groups: List<Group>, take keys: List<Text>, take places: List<Size>) {
-  if not places.is_empty() { groups.push(Group { keys, places }) }
 }
 
 // Runs transform on each group in turn, and puts what it returns in that group's places, in order.

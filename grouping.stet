@@ -38,3 +38,7 @@ pub spec fn narrows(inner: [Group], outer: [Group]) -> Bool {
     any parent in outer { is_within(group.places, parent.places) }
   }
 }
+
+pub spec fn is_selected(groups: [Group], place: Int) -> Bool {
+  any group in groups { group.places.has(place) }
+}

@@ -7,7 +7,8 @@
 pub module
 
 import ./grouping { add_group, are_apart, are_sound, is_within, narrows, rise_below }
-import ./policy { outputs_before }
+import ./layout { Fit, lay_out }
+import ./policy
 
 // Which of a group's places close or grow: :first, :last, :evenly, or :refuse to fail instead.
 pub type Policy = policy.Policy
@@ -34,12 +35,10 @@ LengthMismatch is Shown {
 }
 
 // Where an item of the result came from. A place is a position in the original list.
-pub type Origin =
-  // It wasn't selected, and is the item that was at this place.
-  | kept(place: Size)
-  // It's item number `output` of what the function returned for `groups[group]`, and was put in
-  // this place. Another item may have been there before, as after a sort.
-  | made(place: Size, group: Size, output: Size)
+// - `:kept(place)`: it wasn't selected, and is the item that was at that place.
+// - `:made(place, group, output)`: it's item number `output` of what the function returned for
+//   `groups[group]`, and was put in that place, which may have held another item, as after a sort.
+pub type Origin = layout.Origin
 
 // The new list. `origins[i]` says where `items[i]` came from, and `groups` are the selection's.
 pub data Woven<T> { items: List<T>, origins: List<Origin>, groups: List<Group> }
@@ -137,48 +136,23 @@ pub fn Selection.apply<T: Copy, E>(
   close: Policy = :refuse,
   grow: Policy = :refuse,
 ) -> Woven<T> fails LengthMismatch | E {
-  var outputs = List<List<T>>(), shares = List<Share?>.filled(@items.size, none)
-  for number, group in @groups {
+  var outputs = List<List<T>>(), fits = List<Fit>()
+  for group in @groups {
     output = transform(group.places.map(place => @items[place]))
     chosen = if output.size < group.places.size { close } else { grow }
     if chosen == :refuse and output.size != group.places.size {
       fail LengthMismatch { group, returned: output.size }
     }
 
-    for rank, place in group.places {
-      shares[place] = Share {
-        group: number,
-        start: outputs_before(chosen, group.places.size, output.size, rank),
-        end: outputs_before(chosen, group.places.size, output.size, rank + 1),
-      }
-    }
-
+    fits.push(Fit { count: output.size, policy: chosen })
     outputs.push(output)
   }
 
-  origins = lay_out(shares)
+  origins = lay_out(@items.size, @groups, fits)
   items = origins.map(origin => match origin {
     :kept(place) => @items[place]
     :made(_, group, output) => outputs[group][output]
   })
 
   Woven { items, origins, groups: @groups }
-}
-
-// The part of a group's output that goes in one of its places.
-data Share { group: Size, start: Size, end: Size }
-
-// Lists what goes in each place in turn. A place with no share wasn't selected.
-fn lay_out(shares: [Share?]) -> List<Origin> {
-  var origins = List<Origin>()
-  for place, entry in shares {
-    match entry {
-      none => origins.push(:kept(place))
-      some(share) => for output in share.start..share.end {
-        origins.push(:made(place, share.group, output))
-      }
-    }
-  }
-
-  origins
 }

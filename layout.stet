@@ -1,0 +1,165 @@
+// Works out where everything goes in the result. That depends on lengths alone, so it sees no
+// items.
+import ./grouping { Group, are_sound, is_selected }
+import ./policy { Policy, outputs_before, rank_for }
+
+pub type Origin = kept(place: Size) | made(place: Size, group: Size, output: Size)
+
+// How many items the function returned for a group, and the policy that shares them out.
+pub data Fit { count: Size, policy: Policy }
+
+// The part of a group's output that goes in one of its places.
+data Share { group: Size, start: Size, end: Size }
+
+// Returns the origin of each item of the result, for a list of this size and a fit for each group.
+pub fn lay_out(size: Size, groups: [Group], fits: [Fit]) -> List<Origin> {
+  proved require are_sound(groups, size) and fits.size == groups.size
+  proved require every number, fit in fits {
+    fit.policy != :refuse or fit.count == groups[number].places.size
+  }
+
+  claim is_layout(result, size, groups, fits)
+
+  in_place_order(share_out(size, groups, fits))
+}
+
+// Returns the share of each place, or none if it isn't selected.
+fn share_out(size: Size, groups: [Group], fits: [Fit]) -> List<Share?> {
+  proved require are_sound(groups, size) and fits.size == groups.size
+  proved require every number, fit in fits {
+    fit.policy != :refuse or fit.count == groups[number].places.size
+  }
+
+  claim result.size == size
+  claim every place, entry in result { entry is none or is_selected(groups, place) }
+  claim every number, group in groups {
+    every rank, place in group.places { is_share(result[place], number, group, fits[number], rank) }
+  }
+
+  var shares = List<Share?>.filled(size, none)
+  for number, group in groups {
+    invariant shares.size == size
+    invariant every place, entry in shares { entry is none or is_selected(groups, place) }
+    invariant every done in 0..number {
+      every rank, place in groups[done].places {
+        is_share(shares[place], done, groups[done], fits[done], rank)
+      }
+    }
+
+    fit = fits[number]
+    for rank, place in group.places {
+      invariant shares.size == size
+      invariant every at, entry in shares { entry is none or is_selected(groups, at) }
+      invariant every done in 0..number {
+        every other, at in groups[done].places {
+          is_share(shares[at], done, groups[done], fits[done], other)
+        }
+      }
+
+      invariant every other in 0..rank {
+        is_share(shares[group.places[other]], number, group, fit, other)
+      }
+
+      shares[place] = Share {
+        group: number,
+        start: outputs_before(fit.policy, group.places.size, fit.count, rank),
+        end: outputs_before(fit.policy, group.places.size, fit.count, rank + 1),
+      }
+    }
+  }
+
+  shares
+}
+
+// Lists what goes in each place in turn.
+fn in_place_order(shares: [Share?]) -> List<Origin> {
+  claim every origin: Origin { result.has(origin) == is_listed(origin, shares) }
+  claim is_in_order(result)
+
+  var origins = List<Origin>()
+  for place, entry in shares {
+    invariant every origin: Origin {
+      origins.has(origin) == (is_listed(origin, shares) and place_of(origin) < place)
+    }
+
+    invariant is_in_order(origins)
+
+    match entry {
+      none => origins.push(:kept(place))
+      some(share) => for output in share.start..share.end {
+        invariant every origin: Origin {
+          origins.has(origin)
+            == (is_listed(origin, shares)
+              and comes_before(origin, :made(place, share.group, output)))
+        }
+
+        invariant is_in_order(origins)
+
+        origins.push(:made(place, share.group, output))
+      }
+    }
+  }
+
+  origins
+}
+
+// The one right layout: it has just the origins that belong, and has them in order.
+pub spec fn is_layout(origins: [Origin], size: Int, groups: [Group], fits: [Fit]) -> Bool {
+  (every origin: Origin { origins.has(origin) == belongs(origin, size, groups, fits) })
+    and is_in_order(origins)
+}
+
+// An unselected item belongs in its own place, and an output in the place that the policy gives it.
+pub spec fn belongs(origin: Origin, size: Int, groups: [Group], fits: [Fit]) -> Bool {
+  match origin {
+    :kept(place) => place < size and not is_selected(groups, place)
+    :made(place, group, output) => {
+      if group >= groups.size or group >= fits.size { return false }
+      places = groups[group].places
+      fit = fits[group]
+      output < fit.count
+        and places.get(rank_for(fit.policy, places.size, fit.count, output)) == place
+    }
+  }
+}
+
+// The order is strict, so no origin is there twice.
+pub spec fn is_in_order(origins: [Origin]) -> Bool {
+  every later in 0..origins.size {
+    every earlier in 0..later { comes_before(origins[earlier], origins[later]) }
+  }
+}
+
+pub spec fn comes_before(one: Origin, other: Origin) -> Bool {
+  place_of(one) < place_of(other)
+    or (one is :made(place, _, output)
+      and other is :made(other_place, _, other_output)
+      and place == other_place
+      and output < other_output)
+}
+
+pub spec fn place_of(origin: Origin) -> Int {
+  match origin {
+    :kept(place) | :made(place, _, _) => place
+  }
+}
+
+spec fn is_share(entry: Share?, number: Int, group: Group, fit: Fit, rank: Int) -> Bool {
+  entry is some(share)
+    and share.group == number
+    and share.end <= fit.count
+    and every output in 0..fit.count {
+      (share.start <= output < share.end)
+        == (rank_for(fit.policy, group.places.size, fit.count, output) == rank)
+    }
+}
+
+spec fn is_listed(origin: Origin, shares: [Share?]) -> Bool {
+  match origin {
+    :kept(place) => place < shares.size and shares[place] is none
+    :made(place, group, output) => place < shares.size
+      and shares[place] is some(share)
+      and share.group == group
+      and share.start <= output < share.end
+  }
+}

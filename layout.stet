@@ -13,51 +13,31 @@ data Share { group: Size, start: Size, end: Size }
 
 // Returns the origin of each item of the result, for a list of this size and a fit for each group.
 pub fn lay_out(size: Size, groups: [Group], fits: [Fit]) -> List<Origin> {
-  proved require are_sound(groups, size) and fits.size == groups.size
-  proved require every number, fit in fits {
-    fit.policy != :refuse or fit.count == groups[number].places.size
-  }
-
-  claim is_layout(result, size, groups, fits)
+  // This condition isn't a `proved require`, since each program that uses the package would then
+  // have to prove it for its own closures, and couldn't for one that keeps state.
+  claim if are_sound(groups, size) { is_layout(result, size, groups, fits) }
 
   in_place_order(share_out(size, groups, fits))
 }
 
 // Returns the share of each place, or none if it isn't selected.
 fn share_out(size: Size, groups: [Group], fits: [Fit]) -> List<Share?> {
-  proved require are_sound(groups, size) and fits.size == groups.size
-  proved require every number, fit in fits {
-    fit.policy != :refuse or fit.count == groups[number].places.size
-  }
-
-  claim result.size == size
-  claim every place, entry in result { entry is none or is_selected(groups, place) }
-  claim every number, group in groups {
-    every rank, place in group.places { is_share(result[place], number, group, fits[number], rank) }
-  }
+  require fits.size == groups.size
+  claim result.size == size and only_selected_have_shares(result, groups)
+  claim if are_sound(groups, size) { are_shared_out(result, groups, fits, groups.size) }
 
   var shares = List<Share?>.filled(size, none)
   for number, group in groups {
-    invariant shares.size == size
-    invariant every place, entry in shares { entry is none or is_selected(groups, place) }
-    invariant every done in 0..number {
-      every rank, place in groups[done].places {
-        is_share(shares[place], done, groups[done], fits[done], rank)
-      }
-    }
+    invariant shares.size == size and only_selected_have_shares(shares, groups)
+    invariant if are_sound(groups, size) { are_shared_out(shares, groups, fits, number) }
 
     fit = fits[number]
     for rank, place in group.places {
-      invariant shares.size == size
-      invariant every at, entry in shares { entry is none or is_selected(groups, at) }
-      invariant every done in 0..number {
-        every other, at in groups[done].places {
-          is_share(shares[at], done, groups[done], fits[done], other)
+      invariant shares.size == size and only_selected_have_shares(shares, groups)
+      invariant if are_sound(groups, size) {
+        are_shared_out(shares, groups, fits, number) and every done in 0..rank {
+          is_share(shares[group.places[done]], number, group, fit, done)
         }
-      }
-
-      invariant every other in 0..rank {
-        is_share(shares[group.places[other]], number, group, fit, other)
       }
 
       shares[place] = Share {
@@ -141,6 +121,19 @@ pub spec fn comes_before(one: Origin, other: Origin) -> Bool {
 pub spec fn place_of(origin: Origin) -> Int {
   match origin {
     :kept(place) | :made(place, _, _) => place
+  }
+}
+
+spec fn only_selected_have_shares(shares: [Share?], groups: [Group]) -> Bool {
+  every place, entry in shares { entry is none or is_selected(groups, place) }
+}
+
+// Whether every place of the first few groups has its share.
+spec fn are_shared_out(shares: [Share?], groups: [Group], fits: [Fit], count: Int) -> Bool {
+  every number in 0..count {
+    every rank, place in groups[number].places {
+      is_share(shares[place], number, groups[number], fits[number], rank)
+    }
   }
 }
 

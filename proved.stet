@@ -1,6 +1,6 @@
 // This file is only here for its proofs. The package's users can't import it.
 import ./policy { Policy, outputs_before }
-import ./weave { Selection }
+import ./weave { Selection, Woven }
 
 // How many items the place with this rank gets.
 pub fn share_size(policy: Policy, place_count: Size, output_count: Size, rank: Size) -> Int {
@@ -38,4 +38,16 @@ pub fn matching(take selection: Selection<Int>, passing: Set<Int>) -> Selection<
 
 pub fn group_by(take selection: Selection<Int>, keys: Map<Int, Int>) -> Selection<Int> {
   selection.group_by(item => keys.get(item) else item)
+}
+
+// The function's answers. A part that isn't listed is left as it is.
+pub type Answers = Map<List<Int>, List<Int>>
+
+pub fn apply(
+  selection: Selection<Int>,
+  answers: Answers,
+  close: Policy,
+  grow: Policy,
+) -> Woven<Int> {
+  selection.apply(part => answers.get(part) else part, close, grow)
 }

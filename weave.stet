@@ -7,7 +7,7 @@
 pub module
 
 import ./grouping { add_group, are_apart, are_sound, is_within, narrows, rise_below }
-import ./layout { Fit, lay_out }
+import ./layout { Fit, is_layout, lay_out }
 import ./policy
 
 // Which of a group's places close or grow: :first, :last, :evenly, or :refuse to fail instead.
@@ -136,8 +136,44 @@ pub fn Selection.apply<T: Copy, E>(
   close: Policy = :refuse,
   grow: Policy = :refuse,
 ) -> Woven<T> fails LengthMismatch | E {
+  // These claims are about a function that doesn't fail, and whose answer depends on its input
+  // alone.
+  spec returned = @groups.map(group => transform(group.places.map(place => @items[place])))
+  spec fits_due = range_list(0, @groups.size)
+    .map(number => fit_for(@groups[number], returned[number].size, close, grow))
+  spec first_refused = range_list(0, @groups.size)
+    .find_where(number => is_refused(@groups[number], returned[number].size, close, grow))
+
+  // A call only fails if a policy refuses, and then it names the first group that was refused.
+  claim succeeds == (first_refused is none)
+  claim if fails LengthMismatch(mismatch) {
+    first_refused is some(number)
+      and mismatch.group == @groups[number]
+      and mismatch.returned == returned[number].size
+  }
+
+  // Every unselected item and every output is there once, in the place that the policy gives it.
+  claim if succeeds { is_layout(result.origins, @items.size, @groups, fits_due) }
+
+  // The origins are true.
+  claim if succeeds {
+    result.groups == @groups
+      and result.items.size == result.origins.size
+      and every at, origin in result.origins {
+        match origin {
+          :kept(place) => identical(result.items[at], @items[place])
+          :made(_, group, output) => identical(result.items[at], returned[group][output])
+        }
+      }
+  }
+
   var outputs = List<List<T>>(), fits = List<Fit>()
-  for group in @groups {
+  for done, group in @groups {
+    invariant identical(outputs, returned[..done]) and fits == fits_due[..done]
+    invariant every number in 0..done {
+      not is_refused(@groups[number], returned[number].size, close, grow)
+    }
+
     output = transform(group.places.map(place => @items[place]))
     chosen = if output.size < group.places.size { close } else { grow }
     if chosen == :refuse and output.size != group.places.size {
@@ -148,6 +184,7 @@ pub fn Selection.apply<T: Copy, E>(
     outputs.push(output)
   }
 
+  prove identical(fits, fits_due) and identical(outputs, returned)
   origins = lay_out(@items.size, @groups, fits)
   items = origins.map(origin => match origin {
     :kept(place) => @items[place]
@@ -155,4 +192,13 @@ pub fn Selection.apply<T: Copy, E>(
   })
 
   Woven { items, origins, groups: @groups }
+}
+
+spec fn fit_for(group: Group, count: Size, close: Policy, grow: Policy) -> Fit {
+  Fit { count, policy: if count < group.places.size { close } else { grow } }
+}
+
+spec fn is_refused(group: Group, count: Size, close: Policy, grow: Policy) -> Bool {
+  (count < group.places.size and close == :refuse)
+    or (count > group.places.size and grow == :refuse)
 }

@@ -6,7 +6,7 @@
 
 pub module
 
-import ./grouping { add_group, are_apart, are_sound, is_within, narrows, rise_below }
+import ./grouping { add_group, are_apart, are_sound, is_selected, is_within, narrows, rise_below }
 import ./layout { Fit, is_layout, lay_out }
 import ./policy
 
@@ -18,7 +18,7 @@ pub type Policy = policy.Policy
 pub type Group = grouping.Group
 
 // Some of a list's items, in groups. It borrows the list, and never changes it.
-pub type Selection<T> { items: [T], pub readonly groups: List<Group> }
+pub type Selection<T> { pub readonly items: [T], pub readonly groups: List<Group> }
   claim are_sound(@groups, @items.size)
 
 // The function returned too few or too many items for this group, and the policy was to refuse.
@@ -54,7 +54,8 @@ pub fn numbered<T: Copy>(items: [T]) -> List<Numbered<T>> {
 
 // Selects a whole list, as one group.
 pub fn select<T>(items: [T]) -> Selection<T> {
-  claim identical(result.items, items)
+  claim identical(result.items, items) and result.groups.size <= 1
+  claim every place in 0..items.size { is_selected(result.groups, place) }
 
   var groups = List<Group>()
   add_group(edit groups, [], List.filled_by(items.size, place => place))

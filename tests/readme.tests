@@ -1,0 +1,39 @@
+// The examples in README.md, as they're written there.
+import weave
+
+test "the first example" {
+  numbers = [8, 7, 4, 3, 6, 1]
+  evens = weave.select(numbers).matching(n => n % 2 == 0)
+  expect evens.apply(part => part.sorted()).items == [4, 7, 6, 3, 8, 1]
+
+  // Reverse the first two even numbers, and separately the first two odd ones.
+  pairs = weave.select(numbers).group_by(n => n % 2).range(0, 2)
+  expect pairs.apply(part => part.reversed()).items == [4, 3, 8, 7, 6, 1]
+
+  // Add the even numbers' total after the last of them.
+  woven = evens.apply(part => part + [part.sum()], grow: :last)
+  expect woven.items == [8, 7, 4, 3, 6, 18, 1]
+  expect woven.origins[5] == :made(place: 4, group: 0, output: 3)
+  expect woven.origins[6] == :kept(place: 5)
+}
+
+test "following items through a sort" {
+  rows = weave.numbered(["pear", "fig", "date"])
+  sorted = weave.select(rows).range(1).apply(part => part.sorted_by(row => row.item))
+  expect sorted.items.map(row => row.place) == [0, 2, 1]
+}
+
+fn dots_replaced(digits: Str, policy: weave.Policy) -> Text {
+  letters = "a.b.c.d.e".char_list()
+  dots = weave.select(letters).matching(c => c == '.')
+  dots.apply(_ => digits.char_list(), close: policy, grow: policy).items.map(c => "{c}").join("")
+}
+
+test dots_replaced {
+  "12", :first      => "abc1d2e"
+  "12", :last       => "a1b2cde"
+  "12", :evenly     => "a1bc2de"
+  "123456", :first  => "a123b4c5d6e"
+  "123456", :last   => "a1b2c3d456e"
+  "123456", :evenly => "a12b3c45d6e"
+}

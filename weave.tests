@@ -219,3 +219,39 @@ test "numbered items can be followed through a sort" {
     select(rows).matching(row => is_even(row.item)).apply(part => part.sorted_by(row => row.item))
   expect woven.items.map(row => (row.item, row.place)) == [(2, 4), (7, 1), (4, 2), (8, 0), (8, 3)]
 }
+
+test "a key is asked for once for each item, so it may keep state" {
+  var asked = 0
+  pairs = select([1, 2, 3, 4, 5]).group_by(_ => {
+    asked += 1
+    (asked - 1) / 2
+  })
+
+  expect pairs.apply(part => part.reversed()).items == [2, 1, 4, 3, 5]
+  expect asked == 5
+}
+
+test "a key's own failure passes through" {
+  expect select([1]).group_by(n => if n == 1 { fail Stopped {} } else { n }) fails Stopped {}
+}
+
+data Manager { name: Text? }
+
+test "an optional key works inside a record" {
+  managers: List<Text?> = ["ann", none, "ann", none]
+  groups = select(managers).group_by(name => Manager { name }).groups
+  expect groups.map(group => group.places) == [[0, 2], [1, 3]]
+}
+
+test "a list can be replaced by its own result" {
+  var numbers: List<Int> = [4, 1, 2]
+  numbers = select(numbers).matching(is_even).apply(part => part.sorted()).items
+  expect numbers == [2, 1, 4]
+}
+
+// This would run out of time if the work for each group depended on the size of the whole list.
+test "a long list can have very many groups" {
+  numbers = List.filled_by(200_000, place => place)
+  woven = select(numbers).group_by(n => n / 2).range(1).apply(part => part + part, grow: :last)
+  expect woven.items == numbers.flat_map(n => if is_even(n) { [n] } else { [n, n] })
+}

@@ -38,3 +38,20 @@ pub spec fn rank_for(policy: Policy, place_count: Int, output_count: Int, output
     :evenly => output * place_count / output_count
   }
 }
+
+// A later output never goes in an earlier place.
+pub proof fn ranks_rise(
+  policy: Policy,
+  place_count: Int,
+  output_count: Int,
+  earlier: Int,
+  later: Int,
+) {
+  about rank_for(policy, place_count, output_count, earlier),
+    rank_for(policy, place_count, output_count, later)
+
+  require place_count > 0 and 0 <= earlier <= later
+
+  claim rank_for(policy, place_count, output_count, earlier)
+    <= rank_for(policy, place_count, output_count, later)
+}

@@ -31,6 +31,11 @@ pub fn share_size(policy: Policy, place_count: Size, output_count: Size, rank: S
     - outputs_before(policy, place_count, output_count, rank)
 }
 
+// The claims of range are only proved if something here calls it.
+pub fn range(take selection: Selection<Int>, start: Size, count: Size) -> Selection<Int> {
+  selection.range(start, start + count)
+}
+
 // A function that takes a closure is only proved for the closures that it's given. These look their
 // answers up in tables, so they stand for any test and any key.
 

@@ -133,7 +133,7 @@ pub fn Selection.group_by<T, K: Key + Copy + Shown, E>(
 // `grow` says which grow. The first failure ends the call.
 pub fn Selection.apply<T: Copy, E>(
   self,
-  transform: fn(take List<T>) -> List<T> fails E,
+  transform: fn(take List<T>) -> List<T> fails E | LengthMismatch,  // It may call apply itself.
   close: Policy = :refuse,
   grow: Policy = :refuse,
 ) -> Woven<T> fails LengthMismatch | E {
@@ -142,15 +142,19 @@ pub fn Selection.apply<T: Copy, E>(
   spec returned = @groups.map(group => transform(group.places.map(place => @items[place])))
   spec fits_due = range_list(0, @groups.size)
     .map(number => fit_for(@groups[number], returned[number].size, close, grow))
-  spec first_refused = range_list(0, @groups.size)
-    .find_where(number => is_refused(@groups[number], returned[number].size, close, grow))
 
   // A call only fails if a policy refuses, and then it names the first group that was refused.
-  claim succeeds == (first_refused is none)
+  claim succeeds
+    == every number, group in @groups { not is_refused(group, returned[number].size, close, grow) }
   claim if fails LengthMismatch(mismatch) {
-    first_refused is some(number)
-      and mismatch.group == @groups[number]
-      and mismatch.returned == returned[number].size
+    any number, group in @groups {
+      mismatch.group == group
+        and mismatch.returned == returned[number].size
+        and is_refused(group, mismatch.returned, close, grow)
+        and every earlier in 0..number {
+          not is_refused(@groups[earlier], returned[earlier].size, close, grow)
+        }
+    }
   }
 
   // Every unselected item and every output is there once, in the place that the policy gives it.
@@ -176,6 +180,7 @@ pub fn Selection.apply<T: Copy, E>(
     }
 
     output = transform(group.places.map(place => @items[place]))
+    prove identical(output, returned[done])
     chosen = if output.size < group.places.size { close } else { grow }
     if chosen == :refuse and output.size != group.places.size {
       fail LengthMismatch { group, returned: output.size }

@@ -255,3 +255,12 @@ test "a long list can have very many groups" {
   woven = select(numbers).group_by(n => n / 2).range(1).apply(part => part + part, grow: :last)
   expect woven.items == numbers.flat_map(n => if is_even(n) { [n] } else { [n, n] })
 }
+
+test "a mismatch from a call inside the function can be caught outside it" {
+  var refused = List<Size>()
+  _ = select([7, 8]).apply(part => select(part).range(1).apply(_ => []).items) catch mismatch {
+    refused = mismatch.group.places
+  }
+
+  expect refused == [1]
+}

@@ -62,7 +62,8 @@ expect sorted.items.map(row => row.place) == [0, 2, 1]
 - `apply` fails exactly when a policy refuses some group's length, and names the first such group.
 - Each origin is true of its item.
 - Groups never overlap, and each group of a nested selection lies within one group of the outer one.
+- `matching` and `range` select exactly the items that they should, and all the items of a group from `group_by` have the same key.
 
 The proofs are for calls that return, on lists of Int, with any test, key or function that depends only on its argument and doesn't fail. proved.stet has those that aren't beside the code.
 
-Which items a test, a range or a key picks is only tested, as are the groups' order and names. tests/model.tests compares those, and whole results, with a slow model. Other types of item, closures that fail or keep state, `numbered` and the failure's message are tested by examples. Indexes and a range's bounds are checked at run time.
+It's only tested that `group_by` leaves no item out, that no group is split without cause, and how groups are ordered and named. tests/model.tests compares those, and whole results, with a slow model. Other types of item, closures that fail or keep state, `numbered` and the failure's message are tested by examples. Indexes and a range's bounds are checked at run time.

@@ -68,9 +68,18 @@ pub fn Selection.matching<T, E>(take self, passes: fn(T) -> Bool fails E) -> Sel
     identical(result.items, old @items) and narrows(result.groups, old @groups)
   }
 
+  claim if succeeds {
+    every place, item in old @items {
+      is_selected(result.groups, place) == (is_selected(old @groups, place) and passes(item))
+    }
+  }
+
   var groups = List<Group>()
   for done, group in @groups {
     invariant are_sound(groups, @items.size) and narrows(groups, @groups[..done])
+    invariant every place, item in @items {
+      is_selected(groups, place) == (is_selected(@groups[..done], place) and passes(item))
+    }
 
     add_group(edit groups, group.keys, group.places.filter(place => passes(@items[place])))
   }
@@ -83,10 +92,16 @@ pub fn Selection.matching<T, E>(take self, passes: fn(T) -> Bool fails E) -> Sel
 pub fn Selection.range(take self, start: Int, end: Int = Int.max_value()) -> Selection<T> {
   require 0 <= start <= end
   claim identical(result.items, old @items) and narrows(result.groups, old @groups)
+  claim every group in old @groups {
+    every rank, place in group.places { is_selected(result.groups, place) == (start <= rank < end) }
+  }
 
   var groups = List<Group>()
   for done, group in @groups {
     invariant are_sound(groups, @items.size) and narrows(groups, @groups[..done])
+    invariant every earlier in @groups[..done] {
+      every rank, place in earlier.places { is_selected(groups, place) == (start <= rank < end) }
+    }
 
     size = group.places.size
     add_group(edit groups, group.keys, group.places[min(start, size)..min(end, size)])
@@ -105,13 +120,28 @@ pub fn Selection.group_by<T, K: Key + Copy + Shown, E>(
     identical(result.items, old @items) and narrows(result.groups, old @groups)
   }
 
+  claim if succeeds {
+    every group in result.groups {
+      every place in group.places {
+        key_of((old @items)[place]) == key_of((old @items)[group.places[0]])
+      }
+    }
+  }
+
   var groups = List<Group>()
   for done, group in @groups {
     invariant are_sound(groups, @items.size) and narrows(groups, @groups[..done])
+    invariant every made in groups {
+      every place in made.places { key_of(@items[place]) == key_of(@items[made.places[0]]) }
+    }
 
     places_by_key = group.places.group_by(place => key_of(@items[place]))
     for key, places in places_by_key {
       invariant are_sound(groups, @items.size) and narrows(groups, @groups[..done + 1])
+      invariant every made in groups {
+        every place in made.places { key_of(@items[place]) == key_of(@items[made.places[0]]) }
+      }
+
       invariant every earlier in groups {
         every place in earlier.places {
           not (group.places.has(place) and _rest.has(key_of(@items[place])))

@@ -36,6 +36,10 @@ fn with_total(sales: [Sale]) -> List<Sale> {
   sales + [Sale { customer: "{sales[0].customer} total", amount: sales.sum(sale => sale.amount) }]
 }
 
+fn merged(sales: [Sale]) -> List<Sale> {
+  [Sale { ..sales[0], amount: sales.sum(sale => sale.amount) }]
+}
+
 fn print_report(title: Str, report: weave.Woven<Sale>) {
   Console.print(title)
   for at, sale in report.items {
@@ -63,6 +67,11 @@ fn report_sales() {
 
   purchases = by_customer.matching(sale => sale.amount > 0)
   print_report("Totals without refunds:", purchases.apply(with_total, grow: :last))
+
+  print_report(
+    "Each customer's first two sales merged:",
+    by_customer.range(0, 2).apply(merged, close: :last),
+  )
 
   // With no policy, the extra row is refused.
   _ = purchases.apply(with_total) catch mismatch {

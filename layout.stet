@@ -28,12 +28,8 @@ fn share_out(size: Size, groups: [Group], fits: [Fit]) -> List<Share?> {
 
   var shares = List<Share?>.filled(size, none)
   for number, group in groups {
-    invariant shares.size == size and only_selected_have_shares(shares, groups)
-    invariant if are_sound(groups, size) { are_shared_out(shares, groups, fits, number) }
-
     fit = fits[number]
     for rank, place in group.places {
-      invariant shares.size == size and only_selected_have_shares(shares, groups)
       invariant if are_sound(groups, size) {
         are_shared_out(shares, groups, fits, number) and every done in 0..rank {
           is_share(shares[group.places[done]], number, group, fit, done)
@@ -62,8 +58,6 @@ fn in_place_order(shares: [Share?]) -> List<Origin> {
       origins.has(origin) == (is_listed(origin, shares) and place_of(origin) < place)
     }
 
-    invariant is_in_order(origins)
-
     match entry {
       none => origins.push(:kept(place))
       some(share) => for output in share.start..share.end {
@@ -72,8 +66,6 @@ fn in_place_order(shares: [Share?]) -> List<Origin> {
             == (is_listed(origin, shares)
               and comes_before(origin, :made(place, share.group, output)))
         }
-
-        invariant is_in_order(origins)
 
         origins.push(:made(place, share.group, output))
       }

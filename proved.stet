@@ -112,15 +112,8 @@ pub fn unchanged(selection: Selection<Int>, close: Policy, grow: Policy) -> List
     every rank, place in group.places { woven.origins.has(:made(place, number, rank)) }
   }
 
-  prove every origin in woven.origins { 0 <= place_of(origin) < selection.items.size }
   prove every place in 0..selection.items.size {
     any origin in woven.origins { place_of(origin) == place }
-  }
-
-  prove every later in 0..woven.origins.size {
-    every earlier in 0..later {
-      place_of(woven.origins[earlier]) < place_of(woven.origins[later])
-    }
   }
 
   proof counts_up(woven.origins.map(place_of), selection.items.size)

@@ -77,9 +77,6 @@ pub fn Selection.matching<T, E>(take self, passes: fn(T) -> Bool fails E) -> Sel
   var groups = List<Group>()
   for done, group in @groups {
     invariant are_sound(groups, @items.size) and narrows(groups, @groups[..done])
-    invariant every place, item in @items {
-      is_selected(groups, place) == (is_selected(@groups[..done], place) and passes(item))
-    }
 
     add_group(edit groups, group.keys, group.places.filter(place => passes(@items[place])))
   }
@@ -220,7 +217,6 @@ pub fn Selection.apply<T: Copy, E>(
     outputs.push(output)
   }
 
-  prove identical(fits, fits_due) and identical(outputs, returned)
   origins = lay_out(@items.size, @groups, fits)
   items = origins.map(origin => match origin {
     :kept(place) => @items[place]

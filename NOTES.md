@@ -12,3 +12,10 @@
 4. When lengths differ, only my policy decides which places close or grow. If it refuses, the call fails and names the group.
 5. The result says truthfully where each of its items came from.
 6. A nested selection never takes in an item that the outer one left out, and never mixes two of its groups.
+
+## Other rules
+- Groups come in the order in which their keys first appear, and nested groups follow their outer group's order. Narrowing a selection doesn't reorder them.
+- A test or a key is asked once about each selected item, group by group, when the selection is made.
+- The function isn't run on any group after one that fails or is refused.
+- A key's text only names its group. Two keys that differ but print alike make two groups, which their `places` tell apart.
+- With `:evenly`, output number k of m goes in the group's place number k × n / m of n, rounded down. So the first place only closes when they all do.

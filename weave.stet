@@ -49,6 +49,9 @@ pub data Numbered<T> { place: Size, item: T }
 // Pairs each item with its position. The package can't see into a function, so to learn which item
 // a sort or a filter put where, select from this list.
 pub fn numbered<T: Copy>(items: [T]) -> List<Numbered<T>> {
+  claim result.size == items.size
+  claim every place, row in result { row.place == place and identical(row.item, items[place]) }
+
   List.filled_by(items.size, place => Numbered { place, item: items[place] })
 }
 

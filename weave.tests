@@ -220,6 +220,14 @@ test "numbered items can be followed through a sort" {
   expect woven.items.map(row => (row.item, row.place)) == [(2, 4), (7, 1), (4, 2), (8, 0), (8, 3)]
 }
 
+test "numbered items can be followed in a list whose places don't fit in 16 bits" {
+  numbers = List.filled_by(70_000, place => -place)
+  rows = numbered(numbers)
+  woven = select(rows).apply(part => part.reversed())
+  expect woven.items.map(row => row.item) == numbers.reversed()
+  expect woven.items.all(row => numbers[row.place] == row.item)
+}
+
 test "a key is asked for once for each item, so it may keep state" {
   var asked = 0
   pairs = select([1, 2, 3, 4, 5]).group_by(_ => {

@@ -3,8 +3,122 @@
 pub data Group { keys: List<Text>, places: List<Size> }
 
 // A group with no items is left out, since it would have no place for the function's output.
-pub fn add_group(edit groups: List<Group>, take keys: List<Text>, take places: List<Size>) {
+pub inline fn add_group(edit groups: List<Group>, take keys: List<Text>, take places: List<Size>) {
   if not places.is_empty() { groups.push(Group { keys, places }) }
+}
+
+// The places of a group's items that pass a test. This and `split` have loops of their own, since
+// what's proved of a list's filter and group_by leaves out a closure that keeps state.
+pub fn Group.passing<T, E>(self, items: [T], passes: fn(T) -> Bool fails E) -> List<Size> fails E {
+  require are_below(@places, items.size)
+  claim if succeeds { are_below(result, items.size) }
+  claim if succeeds and rise_below(@places, items.size) {
+    rise_below(result, items.size) and is_within(result, @places)
+  }
+
+  claim if succeeds { result == @places.filter(place => passes(items[place])) }
+
+  var passed = List<Size>()
+  for rank, place in @places {
+    invariant is_within(passed, @places[..rank])
+    invariant if rise_below(@places, items.size) { rise_below(passed, items.size) }
+    invariant passed == @places[..rank].filter(asked => passes(items[asked]))
+
+    if passes(items[place]) { passed.push(place) }
+  }
+
+  passed
+}
+
+// The places of a range of a group's own items, in a list of this size.
+pub fn Group.between(self, start: Int, end: Int, size: Size) -> List<Size> {
+  require 0 <= start <= end and are_below(@places, size)
+  claim are_below(result, size)
+
+  @places[min(start, @places.size)..min(end, @places.size)]
+}
+
+// A group's parts, one for each key, in the order in which the keys first appear.
+pub fn Group.split<T, K: Key + Copy + Shown, E>(
+  self,
+  items: [T],
+  key_of: fn(T) -> K fails E,
+) -> List<Group> fails E {
+  require are_below(@places, items.size)
+  claim if succeeds { lie_below(result, items.size) }
+  claim if succeeds and rise_below(@places, items.size) { are_parts(result, @places, items.size) }
+  claim if succeeds {
+    every part in result {
+      every place in part.places { key_of(items[place]) == key_of(items[part.places[0]]) }
+    }
+  }
+
+  // With very many keys, two passes are faster than one that looks up and fills a part in turn.
+  (keys, numbers) = @number_keys(items, key_of)
+  var parts = List.filled_by(keys.size, number => Group {
+    keys: @keys + ["{keys.key_at(number)}"],
+    places: [],
+  })
+
+  for rank, place in @places {
+    invariant parts.size == keys.size and lie_below(parts, items.size)
+    invariant every number, part in parts {
+      every member in part.places {
+        any done in 0..rank { @places[done] == member and numbers[done] == number }
+      }
+    }
+
+    invariant every done in 0..rank { parts[numbers[done]].places.has(@places[done]) }
+    invariant if rise_below(@places, items.size) {
+      every part in parts { rise_below(part.places, items.size) }
+    }
+
+    parts[numbers[rank]].places.push(place)
+  }
+
+  parts
+}
+
+// Returns a group's different keys, and for each of its items, the position of its key among them.
+fn Group.number_keys<T, K: Key + Copy, E>(
+  self,
+  items: [T],
+  key_of: fn(T) -> K fails E,
+) -> (Map<K, ()>, List<Size>) fails E {
+  require are_below(@places, items.size)
+  claim if succeeds {
+    result.1.size == @places.size and are_below(result.1, result.0.size)
+  }
+
+  claim if succeeds {
+    every number in 0..result.0.size { result.1.has(number) }
+  }
+
+  claim if succeeds {
+    every rank, place in @places { result.0.position(key_of(items[place])) == result.1[rank] }
+  }
+
+  var keys = Map<K, ()>(), numbers = List<Size>()
+  for rank, place in @places {
+    invariant numbers.size == rank and are_below(numbers, keys.size)
+    invariant every number in 0..keys.size { numbers.has(number) }
+    invariant every done in 0..rank { keys.position(key_of(items[@places[done]])) == numbers[done] }
+
+    numbers.push(keys.position_or_insert(key_of(items[place]), ()))
+  }
+
+  (keys, numbers)
+}
+
+pub inline fn lie_below(groups: [Group], size: Size) -> Bool {
+  groups.all(group => are_below(group.places, size))
+}
+
+inline fn are_below(places: [Size], size: Size) -> Bool { places.all(place => place < size) }
+
+// Sound groups that have only these places.
+pub spec fn are_parts(parts: [Group], places: [Size], size: Int) -> Bool {
+  are_sound(parts, size) and every part in parts { is_within(part.places, places) }
 }
 
 // Each group has some of the places of a list of this size, in order, and no place is in two

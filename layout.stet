@@ -1,6 +1,6 @@
 // Works out where everything goes in the result. That depends on lengths alone, so it sees no
 // items.
-import ./grouping { Group, are_sound, is_selected }
+import ./grouping { Group, are_sound, is_selected, lie_below }
 import ./policy { Policy, outputs_before, rank_for }
 
 pub type Origin = kept(place: Size) | made(place: Size, group: Size, output: Size)
@@ -8,22 +8,31 @@ pub type Origin = kept(place: Size) | made(place: Size, group: Size, output: Siz
 // How many items the function returned for a group, and the policy that shares them out.
 pub data Fit { count: Size, policy: Policy }
 
+// Whether the policy accepts this many items for the group.
+pub fn Fit.suits(self, group: Group) -> Bool { @policy != :refuse or @count == group.places.size }
+
 // The part of a group's output that goes in one of its places.
 data Share { group: Size, start: Size, end: Size }
 
 // Returns the origin of each item of the result, for a list of this size and a fit for each group.
 pub fn lay_out(size: Size, groups: [Group], fits: [Fit]) -> List<Origin> {
+  require fits.size == groups.size and lie_below(groups, size)
+  require every number in 0..groups.size { fits[number].suits(groups[number]) }
+  claim result.all(origin => is_in_range(origin, size, fits))
+
   // This condition isn't a `proved require`, since each program that uses the package would then
   // have to prove it for its own closures, and couldn't for one that keeps state.
   claim if are_sound(groups, size) { is_layout(result, size, groups, fits) }
 
-  in_place_order(share_out(size, groups, fits))
+  in_place_order(share_out(size, groups, fits), fits)
 }
 
 // Returns the share of each place, or none if it isn't selected.
 fn share_out(size: Size, groups: [Group], fits: [Fit]) -> List<Share?> {
-  require fits.size == groups.size
-  claim result.size == size and only_selected_have_shares(result, groups)
+  require fits.size == groups.size and lie_below(groups, size)
+  require every number in 0..groups.size { fits[number].suits(groups[number]) }
+  claim result.size == size and result.all(entry => has_real_outputs(entry, fits))
+  claim only_selected_have_shares(result, groups)
   claim if are_sound(groups, size) { are_shared_out(result, groups, fits, groups.size) }
 
   var shares = List<Share?>.filled(size, none)
@@ -48,7 +57,9 @@ fn share_out(size: Size, groups: [Group], fits: [Fit]) -> List<Share?> {
 }
 
 // Lists what goes in each place in turn.
-fn in_place_order(shares: [Share?]) -> List<Origin> {
+fn in_place_order(shares: [Share?], fits: [Fit]) -> List<Origin> {
+  require shares.all(entry => has_real_outputs(entry, fits))
+  claim result.all(origin => is_in_range(origin, shares.size, fits))
   claim every origin: Origin { result.has(origin) == is_listed(origin, shares) }
   claim is_in_order(result)
 
@@ -73,6 +84,19 @@ fn in_place_order(shares: [Share?]) -> List<Origin> {
   }
 
   origins
+}
+
+fn has_real_outputs(entry: Share?, fits: [Fit]) -> Bool {
+  share = entry else return true
+  share.group < fits.size and share.end <= fits[share.group].count
+}
+
+// Whether there's such an item or output.
+fn is_in_range(origin: Origin, size: Size, fits: [Fit]) -> Bool {
+  match origin {
+    :kept(place) => place < size
+    :made(_, group, output) => group < fits.size and output < fits[group].count
+  }
 }
 
 // The one right layout: it has just the origins that belong, and has them in order.

@@ -1,4 +1,6 @@
 // This file is only here for its proofs. The package's users can't import it.
+must not panic
+
 import ./grouping { is_selected }
 import ./layout { Origin, place_of }
 import ./policy { Policy, outputs_before }

@@ -6,7 +6,7 @@
 
 pub module
 
-import ./grouping { add_group, are_apart, are_sound, is_selected, is_within, narrows, rise_below }
+import ./grouping { add_group, are_sound, is_selected, lie_below, narrows }
 import ./layout { Fit, is_layout, lay_out }
 import ./policy
 
@@ -19,6 +19,9 @@ pub type Group = grouping.Group
 
 // Some of a list's items, in groups. It borrows the list, and never changes it.
 pub type Selection<T> { pub readonly items: [T], pub readonly groups: List<Group> }
+  // The claim implies this. But an index that's proved by a claim has to be proved again by each
+  // program that says `must not panic`, for its own closures, and one proved by a `where` doesn't.
+  where lie_below(groups, items.size)
   claim are_sound(@groups, @items.size)
 
 // The function returned too few or too many items for this group, and the policy was to refuse.
@@ -81,7 +84,8 @@ pub fn Selection.matching<T, E>(take self, passes: fn(T) -> Bool fails E) -> Sel
   for done, group in @groups {
     invariant are_sound(groups, @items.size) and narrows(groups, @groups[..done])
 
-    add_group(edit groups, group.keys, group.places.filter(place => passes(@items[place])))
+    // Here and in range, the call would keep a guard if it said `group` for `@groups[done]`.
+    add_group(edit groups, group.keys, @groups[done].passing(@items, passes))
   }
 
   Selection { items: @items, groups }
@@ -103,8 +107,7 @@ pub fn Selection.range(take self, start: Int, end: Int = Int.max_value()) -> Sel
       every rank, place in earlier.places { is_selected(groups, place) == (start <= rank < end) }
     }
 
-    size = group.places.size
-    add_group(edit groups, group.keys, group.places[min(start, size)..min(end, size)])
+    add_group(edit groups, group.keys, @groups[done].between(start, end, @items.size))
   }
 
   Selection { items: @items, groups }
@@ -135,24 +138,7 @@ pub fn Selection.group_by<T, K: Key + Copy + Shown, E>(
       every place in made.places { key_of(@items[place]) == key_of(@items[made.places[0]]) }
     }
 
-    places_by_key = group.places.group_by(place => key_of(@items[place]))
-    for key, places in places_by_key {
-      invariant are_sound(groups, @items.size) and narrows(groups, @groups[..done + 1])
-      invariant every made in groups {
-        every place in made.places { key_of(@items[place]) == key_of(@items[made.places[0]]) }
-      }
-
-      invariant every earlier in groups {
-        every place in earlier.places {
-          not (group.places.has(place) and _rest.has(key_of(@items[place])))
-        }
-      }
-
-      prove identical(places, group.places.filter(place => key_of(@items[place]) == key))
-      prove rise_below(places, @items.size) and is_within(places, group.places)
-      prove every earlier in groups { are_apart(earlier.places, places) }
-      add_group(edit groups, group.keys + ["{key}"], places)
-    }
+    groups.append(group.split(@items, key_of))
   }
 
   Selection { items: @items, groups }
@@ -204,6 +190,12 @@ pub fn Selection.apply<T: Copy, E>(
 
   var outputs = List<List<T>>(), fits = List<Fit>()
   for done, group in @groups {
+    // These two don't depend on the function, and prove the guards below for any that's passed.
+    invariant outputs.size == done and fits.size == done
+    invariant every number in 0..done {
+      fits[number].count == outputs[number].size and fits[number].suits(@groups[number])
+    }
+
     invariant identical(outputs, returned[..done]) and fits == fits_due[..done]
     invariant every number in 0..done {
       not is_refused(@groups[number], returned[number].size, close, grow)

@@ -1,0 +1,92 @@
+#!/bin/sh
+# Releases a program that says `must not panic`, as a user would. It needs a project of its own,
+# since a program checks a package's generic code again for its own types and closures.
+set -eu
+
+package=$PWD
+project=$(mktemp -d)
+trap 'rm -rf "$project"' EXIT
+cd "$project"
+mkdir src
+head -n 1 "$package/package.stet" > package.stet
+
+cat > src/main.stet <<'END'
+must not panic
+
+import me/weave
+import random
+
+data Song { title: Text, artist: Text, is_played: Bool = false }
+data TooLong {}
+
+fn reverse_evens(numbers: [Int]) -> List<Int> {
+  weave.select(numbers).matching(n => n % 2 == 0).apply(part => part.reversed()).items
+}
+
+// The function keeps state.
+fn shuffle_unplayed(songs: [Song]) -> List<Song> {
+  var generator = random.new(1)
+  woven = weave.select(songs).matching(song => not song.is_played).apply(part => {
+    var order = part
+    generator.shuffle(edit order)
+    order
+  })
+
+  woven.items
+}
+
+// Each artist's second song goes, and the first takes its place.
+fn places_left(songs: [Song]) -> List<Size> {
+  rows = weave.numbered(songs)
+  pairs = weave.select(rows).group_by(row => row.item.artist).range(0, 2)
+  pairs.apply(part => part.first_items(1), close: :first).items.map(row => row.place)
+}
+
+// The test and the key keep state, and the function may fail.
+fn reverse_alternate(numbers: [Int]) -> List<Int> {
+  var is_turn = false
+  chosen = weave.select(numbers).matching(_ => {
+    is_turn = not is_turn
+    is_turn
+  })
+
+  teams = chosen.group_by(_ => {
+    is_turn = not is_turn
+    is_turn
+  })
+
+  teams.apply(part => if part.size > 5 { fail TooLong {} } else { part.reversed() }).items
+}
+
+fn main() {
+  songs = [
+    Song { title: "Waterloo", artist: "ABBA" },
+    Song { title: "Jolene", artist: "Dolly Parton", is_played: true },
+    Song { title: "Fernando", artist: "ABBA" },
+  ]
+
+  Console.print("{reverse_evens([8, 7, 4, 3, 6, 1])}")
+  Console.print("{shuffle_unplayed(songs).map(song => song.is_played)}")
+  Console.print("{places_left(songs)}")
+  Console.print("{reverse_alternate([0, 1, 2, 3, 4, 5, 6, 7])}")
+  _ = weave.select(songs).group_by(song => song.artist).apply(_ => []) catch mismatch {
+    Console.print("{mismatch}")
+    return
+  }
+}
+END
+
+stet add "$package" me/weave > added.txt 2>&1 || { cat added.txt; exit 1; }
+
+# A guard that only claims rule out might pass here, and still stop a program with other closures.
+if grep "unproved guard" added.txt; then exit 1; fi
+
+stet release
+out/main > printed.txt
+diff - printed.txt <<'END'
+[6, 7, 4, 3, 8, 1]
+[false, true, false]
+[1, 0]
+[4, 1, 6, 3, 0, 5, 2, 7]
+group ABBA has 2 items, but the function returned 0
+END

@@ -53,6 +53,12 @@ pub fn Group.split<T, K: Key + Copy + Shown, E>(
     }
   }
 
+  claim if succeeds {
+    every place in @places { is_selected(result, place) }
+  }
+
+  claim if succeeds { is_split_by_key(self, result, items, key_of) }
+
   // With very many keys, two passes are faster than one that looks up and fills a part in turn.
   (keys, numbers) = @number_keys(items, key_of)
   var parts = List.filled_by(keys.size, number => Group {
@@ -155,4 +161,20 @@ pub spec fn narrows(inner: [Group], outer: [Group]) -> Bool {
 
 pub spec fn is_selected(groups: [Group], place: Int) -> Bool {
   any group in groups { group.places.has(place) }
+}
+
+spec fn are_together(groups: [Group], one: Int, other: Int) -> Bool {
+  any group in groups { group.places.has(one) and group.places.has(other) }
+}
+
+// Two of the parent's items share a group exactly if they have the same key.
+pub spec fn is_split_by_key<T, K: Key, E>(
+  parent: Group,
+  groups: [Group],
+  items: [T],
+  key_of: fn(T) -> K fails E,
+) -> Bool {
+  every one in parent.places, other in parent.places {
+    are_together(groups, one, other) == (key_of(items[one]) == key_of(items[other]))
+  }
 }

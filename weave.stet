@@ -6,7 +6,7 @@
 
 pub module
 
-import ./grouping { add_group, are_sound, is_selected, lie_below, narrows }
+import ./grouping { add_group, are_sound, is_selected, is_split_by_key, lie_below, narrows }
 import ./layout { Fit, is_layout, lay_out }
 import ./policy
 
@@ -131,9 +131,26 @@ pub fn Selection.group_by<T, K: Key + Copy + Shown, E>(
     }
   }
 
+  // No item is left out.
+  claim if succeeds {
+    every place in 0..old @items.size {
+      is_selected(result.groups, place) == is_selected(old @groups, place)
+    }
+  }
+
+  // Two items of a group stay together exactly if they have the same key.
+  claim if succeeds {
+    every group in old @groups { is_split_by_key(group, result.groups, old @items, key_of) }
+  }
+
   var groups = List<Group>()
   for done, group in @groups {
     invariant are_sound(groups, @items.size) and narrows(groups, @groups[..done])
+    invariant every earlier in @groups[..done] {
+      every place in earlier.places { is_selected(groups, place) }
+    }
+
+    invariant every earlier in @groups[..done] { is_split_by_key(earlier, groups, @items, key_of) }
     invariant every made in groups {
       every place in made.places { key_of(@items[place]) == key_of(@items[made.places[0]]) }
     }

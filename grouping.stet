@@ -58,6 +58,9 @@ pub fn Group.split<T, K: Key + Copy + Shown, E>(
   }
 
   claim if succeeds { is_split_by_key(self, result, items, key_of) }
+  claim if succeeds {
+    every part in result { is_named_by_key(part, self, items, key_of) }
+  }
 
   // With very many keys, two passes are faster than one that looks up and fills a part in turn.
   (keys, numbers) = @number_keys(items, key_of)
@@ -74,6 +77,7 @@ pub fn Group.split<T, K: Key + Copy + Shown, E>(
       }
     }
 
+    invariant every number, part in parts { part.keys == @keys + ["{keys.key_at(number)}"] }
     invariant every done in 0..rank { parts[numbers[done]].places.has(@places[done]) }
     invariant if rise_below(@places, items.size) {
       every part in parts { rise_below(part.places, items.size) }
@@ -177,4 +181,38 @@ pub spec fn is_split_by_key<T, K: Key, E>(
   every one in parent.places, other in parent.places {
     are_together(groups, one, other) == (key_of(items[one]) == key_of(items[other]))
   }
+}
+
+// Each inner group has the keys of the outer one that it lies within.
+pub spec fn keep_keys(inner: [Group], outer: [Group]) -> Bool {
+  every group in inner {
+    any parent in outer {
+      is_within(group.places, parent.places) and group.keys == parent.keys
+    }
+  }
+}
+
+// Each inner group has those keys, and then its own.
+pub spec fn add_one_key<T, K: Shown, E>(
+  inner: [Group],
+  outer: [Group],
+  items: [T],
+  key_of: fn(T) -> K fails E,
+) -> Bool {
+  every group in inner {
+    any parent in outer {
+      is_within(group.places, parent.places) and is_named_by_key(group, parent, items, key_of)
+    }
+  }
+}
+
+// Equal keys needn't print alike, so a group is named by its first item's.
+spec fn is_named_by_key<T, K: Shown, E>(
+  group: Group,
+  parent: Group,
+  items: [T],
+  key_of: fn(T) -> K fails E,
+) -> Bool {
+  key = key_of(items[group.places[0]]) catch _ { return false }
+  group.keys == parent.keys + ["{key}"]
 }

@@ -6,7 +6,9 @@
 
 pub module
 
-import ./grouping { add_group, are_sound, is_selected, is_split_by_key, lie_below, narrows }
+import ./grouping {
+  add_group, add_one_key, are_sound, is_selected, is_split_by_key, keep_keys, lie_below, narrows,
+}
 import ./layout { Fit, is_layout, lay_out }
 import ./policy
 
@@ -62,6 +64,7 @@ pub fn numbered<T: Copy>(items: [T]) -> List<Numbered<T>> {
 pub fn select<T>(items: [T]) -> Selection<T> {
   claim identical(result.items, items) and result.groups.size <= 1
   claim every place in 0..items.size { is_selected(result.groups, place) }
+  claim every group in result.groups { group.keys.is_empty() }
 
   var groups = List<Group>()
   add_group(edit groups, [], List.filled_by(items.size, place => place))
@@ -80,9 +83,12 @@ pub fn Selection.matching<T, E>(take self, passes: fn(T) -> Bool fails E) -> Sel
     }
   }
 
+  claim if succeeds { keep_keys(result.groups, old @groups) }
+
   var groups = List<Group>()
   for done, group in @groups {
     invariant are_sound(groups, @items.size) and narrows(groups, @groups[..done])
+    invariant keep_keys(groups, @groups[..done])
 
     // Here and in range, the call would keep a guard if it said `group` for `@groups[done]`.
     add_group(edit groups, group.keys, @groups[done].passing(@items, passes))
@@ -100,9 +106,12 @@ pub fn Selection.range(take self, start: Int, end: Int = Int.max_value()) -> Sel
     every rank, place in group.places { is_selected(result.groups, place) == (start <= rank < end) }
   }
 
+  claim keep_keys(result.groups, old @groups)
+
   var groups = List<Group>()
   for done, group in @groups {
     invariant are_sound(groups, @items.size) and narrows(groups, @groups[..done])
+    invariant keep_keys(groups, @groups[..done])
     invariant every earlier in @groups[..done] {
       every rank, place in earlier.places { is_selected(groups, place) == (start <= rank < end) }
     }
@@ -143,9 +152,12 @@ pub fn Selection.group_by<T, K: Key + Copy + Shown, E>(
     every group in old @groups { is_split_by_key(group, result.groups, old @items, key_of) }
   }
 
+  claim if succeeds { add_one_key(result.groups, old @groups, old @items, key_of) }
+
   var groups = List<Group>()
   for done, group in @groups {
     invariant are_sound(groups, @items.size) and narrows(groups, @groups[..done])
+    invariant add_one_key(groups, @groups[..done], @items, key_of)
     invariant every earlier in @groups[..done] {
       every place in earlier.places { is_selected(groups, place) }
     }

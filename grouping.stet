@@ -58,6 +58,12 @@ pub fn Group.split<T, K: Key + Copy + Shown, E>(
   }
 
   claim if succeeds { is_split_by_key(self, result, items, key_of) }
+  claim if succeeds and rise_below(@places, items.size) {
+    every later in 0..result.size, earlier in 0..later {
+      result[earlier].places[0] < result[later].places[0]
+    }
+  }
+
   claim if succeeds {
     every part in result { is_named_by_key(part, self, items, key_of) }
   }
@@ -86,6 +92,12 @@ pub fn Group.split<T, K: Key + Copy + Shown, E>(
     parts[numbers[rank]].places.push(place)
   }
 
+  prove if rise_below(@places, items.size) {
+    every rank, place in @places {
+      every earlier in 0..numbers[rank] { parts[earlier].places[0] < place }
+    }
+  }
+
   parts
 }
 
@@ -104,6 +116,8 @@ fn Group.number_keys<T, K: Key + Copy, E>(
     every number in 0..result.0.size { result.1.has(number) }
   }
 
+  claim if succeeds { first_appear_in_order(result.1) }
+
   claim if succeeds {
     every rank, place in @places { result.0.position(key_of(items[place])) == result.1[rank] }
   }
@@ -112,6 +126,7 @@ fn Group.number_keys<T, K: Key + Copy, E>(
   for rank, place in @places {
     invariant numbers.size == rank and are_below(numbers, keys.size)
     invariant every number in 0..keys.size { numbers.has(number) }
+    invariant first_appear_in_order(numbers)
     invariant every done in 0..rank { keys.position(key_of(items[@places[done]])) == numbers[done] }
 
     numbers.push(keys.position_or_insert(key_of(items[place]), ()))
@@ -215,4 +230,32 @@ spec fn is_named_by_key<T, K: Shown, E>(
 ) -> Bool {
   key = key_of(items[group.places[0]]) catch _ { return false }
   group.keys == parent.keys + ["{key}"]
+}
+
+// Inner groups come in the order of their outer ones, and no two have the same outer one.
+pub spec fn keep_order(inner: [Group], outer: [Group]) -> Bool {
+  every later in 0..inner.size, earlier in 0..later {
+    parent_of(inner[earlier], outer) < parent_of(inner[later], outer)
+  }
+}
+
+// Inner groups come in the order of their outer ones, and then of their own first items.
+pub spec fn follow_first_items(inner: [Group], outer: [Group]) -> Bool {
+  every later in 0..inner.size, earlier in 0..later {
+    parent_of(inner[earlier], outer) < parent_of(inner[later], outer)
+      or (parent_of(inner[earlier], outer) == parent_of(inner[later], outer)
+        and inner[earlier].places[0] < inner[later].places[0])
+  }
+}
+
+// The number of the outer group that has this group's first item, or -1.
+spec fn parent_of(group: Group, outer: [Group]) -> Int {
+  outer.find_where(parent => parent.places.has(group.places[0])) else -1
+}
+
+// No number appears until all the smaller ones have.
+spec fn first_appear_in_order(numbers: [Size]) -> Bool {
+  every at, number in numbers {
+    every smaller in 0..number { numbers[..at].has(smaller) }
+  }
 }

@@ -7,7 +7,8 @@
 pub module
 
 import ./grouping {
-  add_group, add_one_key, are_sound, is_selected, is_split_by_key, keep_keys, lie_below, narrows,
+  add_group, add_one_key, are_sound, is_selected, is_split_by_key, keep_keys, keep_order,
+  follow_first_items, lie_below, narrows,
 }
 import ./layout { Fit, is_layout, lay_out }
 import ./policy
@@ -83,12 +84,15 @@ pub fn Selection.matching<T, E>(take self, passes: fn(T) -> Bool fails E) -> Sel
     }
   }
 
-  claim if succeeds { keep_keys(result.groups, old @groups) }
+  // The groups that are left keep their names and their order, and none is split.
+  claim if succeeds {
+    keep_keys(result.groups, old @groups) and keep_order(result.groups, old @groups)
+  }
 
   var groups = List<Group>()
   for done, group in @groups {
     invariant are_sound(groups, @items.size) and narrows(groups, @groups[..done])
-    invariant keep_keys(groups, @groups[..done])
+    invariant keep_keys(groups, @groups[..done]) and keep_order(groups, @groups)
 
     // Here and in range, the call would keep a guard if it said `group` for `@groups[done]`.
     add_group(edit groups, group.keys, @groups[done].passing(@items, passes))
@@ -106,12 +110,13 @@ pub fn Selection.range(take self, start: Int, end: Int = Int.max_value()) -> Sel
     every rank, place in group.places { is_selected(result.groups, place) == (start <= rank < end) }
   }
 
-  claim keep_keys(result.groups, old @groups)
+  // The groups that are left keep their names and their order, and none is split.
+  claim keep_keys(result.groups, old @groups) and keep_order(result.groups, old @groups)
 
   var groups = List<Group>()
   for done, group in @groups {
     invariant are_sound(groups, @items.size) and narrows(groups, @groups[..done])
-    invariant keep_keys(groups, @groups[..done])
+    invariant keep_keys(groups, @groups[..done]) and keep_order(groups, @groups)
     invariant every earlier in @groups[..done] {
       every rank, place in earlier.places { is_selected(groups, place) == (start <= rank < end) }
     }
@@ -152,11 +157,14 @@ pub fn Selection.group_by<T, K: Key + Copy + Shown, E>(
     every group in old @groups { is_split_by_key(group, result.groups, old @items, key_of) }
   }
 
+  // The new groups are in order, and their names are true.
+  claim if succeeds { follow_first_items(result.groups, old @groups) }
   claim if succeeds { add_one_key(result.groups, old @groups, old @items, key_of) }
 
   var groups = List<Group>()
   for done, group in @groups {
     invariant are_sound(groups, @items.size) and narrows(groups, @groups[..done])
+    invariant follow_first_items(groups, @groups)
     invariant add_one_key(groups, @groups[..done], @items, key_of)
     invariant every earlier in @groups[..done] {
       every place in earlier.places { is_selected(groups, place) }

@@ -4,11 +4,41 @@ import weave { Group, LengthMismatch, Origin, Policy }
 
 // With so few values, tests match often and keys collide.
 type Small = Int where 0 <= it <= 7
-type Step = at_least(Small) | range(start: Small, count: Small) | by_remainder(Small)
-type Steps = List<Step> where it.size <= 4
-type Change = unchanged | reversed | doubled | odd_only | emptied | with_total | resized(Small)
 
-fn changed(part: [Int], change: Change) -> List<Int> {
+type Step =
+  | at_least(Small)
+  | range(start: Small, count: Small)
+  | by_remainder(Small)
+  | kept_by_chance
+  | by_chance(Small)
+
+type Steps = List<Step> where it.size <= 4
+
+type Change =
+  | unchanged
+  | reversed
+  | doubled
+  | odd_only
+  | emptied
+  | with_total
+  | resized(Small)
+  | shuffled
+  | resized_by_chance
+  | stopped_by_chance
+
+data Stopped { part: List<Int> }
+
+// The state of a user's closures. The package and the model each get their own, so they only agree
+// if they make the same calls in the same order.
+data Caller { generator: random.Rng, asked: List<Int> = [], given: List<List<Int>> = [] }
+
+fn Caller.roll(edit self, item: Int, sides: Int) -> Int {
+  @asked.push(item)
+  @generator.below(sides)
+}
+
+fn Caller.changed(edit self, part: [Int], change: Change) -> List<Int> {
+  @given.push(part)
   match change {
     :unchanged => part
     :reversed => part.reversed()
@@ -17,32 +47,54 @@ fn changed(part: [Int], change: Change) -> List<Int> {
     :emptied => []
     :with_total => part + [part.sum()]
     :resized(size) => List.filled_by(size, at => 100 * part[0] + at)
+    :shuffled => {
+      var order = copy part
+      @generator.shuffle(edit order)
+      order
+    }
+    :resized_by_chance =>
+      List.filled_by(part.size - 1 + @generator.below(3), at => 100 * @given.size + at)
+    :stopped_by_chance => if @generator.below(3) == 0 { fail Stopped { part } } else { part }
   }
 }
 
-fn selected(items: [Int], steps: [Step]) -> weave.Selection<Int> {
+fn selected(items: [Int], steps: [Step], edit caller: Caller) -> weave.Selection<Int> {
+  from items
+
   var selection = weave.select(items)
   for step in steps {
     selection = match step {
       :at_least(low) => selection.matching(n => n >= low)
       :range(start, count) => selection.range(start, start + count)
       :by_remainder(divisor) => selection.group_by(n => n % (divisor + 1))
+      :kept_by_chance => selection.matching(n => caller.roll(n, 4) > 0)
+      :by_chance(most) => selection.group_by(n => caller.roll(n, most + 1))
     }
   }
 
   selection
 }
 
-// Takes the first step, and then the rest inside each group that it leaves.
-fn model_groups(items: [Int], group: Group, steps: [Step]) -> List<Group> {
-  if group.places.is_empty() { return [] }
-  step = steps.first() else return [group]
+// Takes each step inside every group that the one before it left.
+fn model_groups(items: [Int], steps: [Step], edit caller: Caller) -> List<Group> {
+  if items.is_empty() { return [] }
+  var groups: List<Group> = [Group { keys: [], places: List.filled_by(items.size, place => place) }]
+  for step in steps {
+    groups = groups.flat_map(group => model_step(items, group, step, edit caller))
+  }
+
+  groups
+}
+
+fn model_step(items: [Int], group: Group, step: Step, edit caller: Caller) -> List<Group> {
   var inner = List<Group>()
   for rank, place in group.places {
     (is_selected, keys) = match step {
       :at_least(low) => (items[place] >= low, group.keys)
       :range(start, count) => (start <= rank < start + count, group.keys)
       :by_remainder(divisor) => (true, group.keys + ["{items[place] % (divisor + 1)}"])
+      :kept_by_chance => (caller.roll(items[place], 4) > 0, group.keys)
+      :by_chance(most) => (true, group.keys + ["{caller.roll(items[place], most + 1)}"])
     }
 
     if not is_selected { continue }
@@ -52,7 +104,7 @@ fn model_groups(items: [Int], group: Group, steps: [Step]) -> List<Group> {
     }
   }
 
-  inner.flat_map(other => model_groups(items, other, steps[1..]))
+  inner
 }
 
 // Which of a group's places gets item number `output`.
@@ -74,6 +126,7 @@ fn model_apply(
   change: Change,
   close: Policy,
   grow: Policy,
+  edit caller: Caller,
 ) -> List<Entry> {
   var entries = List<Entry>()
   for place, item in items {
@@ -83,7 +136,7 @@ fn model_apply(
   }
 
   for number, group in groups {
-    outputs = changed(group.places.map(place => items[place]), change)
+    outputs = caller.changed(group.places.map(place => items[place]), change)
     var policy = Policy.refuse
     if outputs.size != group.places.size {
       policy = if outputs.size > group.places.size { grow } else { close }
@@ -99,24 +152,44 @@ fn model_apply(
   entries.sorted_by(entry => entry.place)
 }
 
-fn expect_agreement(items: [Int], steps: [Step], change: Change, close: Policy, grow: Policy) {
-  whole = Group { keys: [], places: List.filled_by(items.size, place => place) }
-  groups = model_groups(items, whole, steps)
-  selection = selected(items, steps)
+type Ending = returned | refused(LengthMismatch) | stopped(Stopped)
+
+fn expect_agreement(
+  items: [Int],
+  steps: [Step],
+  change: Change,
+  close: Policy,
+  grow: Policy,
+  seed: u64 = 0,
+) {
+  var caller = Caller { generator: random.new(seed) }
+  var model_caller = Caller { generator: random.new(seed) }
+  groups = model_groups(items, steps, edit model_caller)
+  selection = selected(items, steps, edit caller)
   expect selection.groups == groups
 
-  var refusal: LengthMismatch? = none, model_refusal: LengthMismatch? = none
-  woven = selection.apply(part => changed(part, change), close, grow) catch mismatch {
-    refusal = mismatch
+  var ending = Ending.returned, model_ending = Ending.returned
+  woven = selection.apply(part => caller.changed(part, change), close, grow) catch problem {
+    ending = match problem {
+      LengthMismatch(mismatch) => :refused(mismatch)
+      Stopped(stopped) => :stopped(stopped)
+    }
+
     weave.Woven<Int> { items: [], origins: [], groups }
   }
 
-  entries = model_apply(items, groups, change, close, grow) catch mismatch {
-    model_refusal = mismatch
+  entries = model_apply(items, groups, change, close, grow, edit model_caller) catch problem {
+    model_ending = match problem {
+      LengthMismatch(mismatch) => :refused(mismatch)
+      Stopped(stopped) => :stopped(stopped)
+    }
+
     []
   }
 
-  expect refusal == model_refusal
+  expect ending == model_ending
+  expect caller.asked == model_caller.asked
+  expect caller.given == model_caller.given
   expect woven.items == entries.map(entry => entry.item)
   expect woven.origins == entries.map(entry => entry.origin)
   expect woven.groups == groups
@@ -126,10 +199,11 @@ test "any selection, function and policies agree with the model" (
   items: List<Small>,
   steps: Steps,
   change: Change,
+  seed: u64,
 ) {
   for close in Policy.all {
     for grow in Policy.all {
-      expect_agreement(items.map(n => n), steps, change, close, grow)
+      expect_agreement(items.map(n => n), steps, change, close, grow, seed)
     }
   }
 }
@@ -143,7 +217,31 @@ test "nested selections of a longer list agree with the model" (
   grow: Policy,
 ) {
   var generator = random.new(seed)
-  expect_agreement(List.filled_by(60, _ => generator.below(12)), steps, change, close, grow)
+  expect_agreement(List.filled_by(60, _ => generator.below(12)), steps, change, close, grow, seed)
+}
+
+// The groups are small and their items are alike, so the same part gets different answers.
+test "closures that keep state or fail agree with the model" (
+  seed: u64,
+  close: Policy,
+  grow: Policy,
+) {
+  items = List.filled_by(30, place => place % 2)
+  for change in [Change.shuffled, :resized_by_chance, :stopped_by_chance] {
+    expect_agreement(
+      items,
+      [:by_chance(3), :kept_by_chance, :by_chance(2)],
+      change,
+      close,
+      grow,
+      seed,
+    )
+  }
+}
+
+test "shuffling large groups agrees with the model" {
+  items = List.filled_by(2000, place => place)
+  expect_agreement(items, [:kept_by_chance, :by_chance(2)], :shuffled, :refuse, :refuse)
 }
 
 test "every small pair of lengths agrees with the model" {
@@ -162,7 +260,9 @@ test "a function that changes nothing gives back the list, whatever is selected"
   steps: Steps,
   close: Policy,
   grow: Policy,
+  seed: u64,
 ) {
   numbers: List<Int> = items.map(n => n)
-  expect selected(numbers, steps).apply(part => part, close, grow).items == numbers
+  var caller = Caller { generator: random.new(seed) }
+  expect selected(numbers, steps, edit caller).apply(part => part, close, grow).items == numbers
 }

@@ -2,9 +2,9 @@
 must not panic
 
 import ./grouping { is_selected }
-import ./layout { Origin, place_of }
+import ./layout { Origin, is_layout, place_of }
 import ./policy { Policy, outputs_before }
-import ./weave { Selection, Woven }
+import ./weave { LengthMismatch, Selection, Woven, are_accepted, fit_for, is_first_refusal }
 
 // How many items the place with this rank gets.
 pub fn share_size(policy: Policy, place_count: Size, output_count: Size, rank: Size) -> Int {
@@ -58,32 +58,7 @@ pub fn apply(
   close: Policy,
   grow: Policy,
 ) -> Woven<Int> {
-  // No unselected item is lost or changed.
-  claim if succeeds {
-    every place, item in selection.items {
-      is_selected(selection.groups, place)
-        or any at, origin in result.origins { origin == :kept(place) and result.items[at] == item }
-    }
-  }
-
-  // No selected item is brought back, and no output leaves its own group's places.
-  claim if succeeds {
-    every origin in result.origins {
-      match origin {
-        :kept(place) => not is_selected(selection.groups, place)
-        :made(place, group, _) => selection.groups[group].places.has(place)
-      }
-    }
-  }
-
-  // Neither the unselected items nor one group's outputs are repeated, or change their order.
-  claim if succeeds {
-    every later in 0..result.origins.size {
-      every earlier in 0..later {
-        keep_their_order(result.origins[earlier], result.origins[later])
-      }
-    }
-  }
+  claim if succeeds { does_no_harm(result, selection) }
 
   woven = selection.apply(part => answers.get(part) else part, close, grow)
   prove every place in 0..selection.items.size {
@@ -91,6 +66,110 @@ pub fn apply(
   }
 
   woven
+}
+
+// A closure that keeps state, as a shuffle does, can give any answer on any call, or fail. So these
+// give out a list of answers in turn, and fail when it runs out.
+
+pub data Stopped {}
+
+fn next<T>(edit answers: List<T>) -> T { answers.pop() else fail Stopped {} }
+
+pub fn matching_in_turn(
+  take selection: Selection<Int>,
+  take answers: List<Bool>,
+) -> Selection<Int> {
+  selection.matching(_ => next(edit answers))
+}
+
+pub fn group_by_in_turn(take selection: Selection<Int>, take answers: List<Int>) -> Selection<Int> {
+  selection.group_by(_ => next(edit answers))
+}
+
+// `given` records the argument of each call of the function.
+pub fn apply_in_turn(
+  selection: Selection<Int>,
+  answers: [List<Int>],
+  close: Policy,
+  grow: Policy,
+  edit given: List<List<Int>>,
+) -> Woven<Int> {
+  require given.is_empty()
+
+  spec groups = selection.groups
+  spec parts = groups.map(group => group.places.map(place => selection.items[place]))
+  spec fits_due = range_list(0, groups.size)
+    .map(number => fit_for(groups[number], answers[number].size, close, grow))
+
+  // The function gets each group's items once and in order, until the call ends.
+  claim given.is_prefix_of(parts) and if succeeds { given == parts }
+
+  claim succeeds
+    == (answers.size >= groups.size and are_accepted(groups, answers, close, grow, groups.size))
+
+  // Every unselected item and every output is there once, in the place that the policy gives it.
+  claim if succeeds {
+    is_layout(result.origins, selection.items.size, groups, fits_due)
+  }
+
+  // The origins are true.
+  claim if succeeds {
+    result.groups == groups
+      and result.items.size == result.origins.size
+      and every at, origin in result.origins {
+        match origin {
+          :kept(place) => identical(result.items[at], selection.items[place])
+          :made(_, group, output) => identical(result.items[at], answers[group][output])
+        }
+      }
+  }
+
+  claim if succeeds { does_no_harm(result, selection) }
+
+  // The first refusal or failure is the one that's reported, and the function isn't run after it.
+  claim if fails LengthMismatch(mismatch) {
+    is_first_refusal(mismatch, groups, answers, close, grow, given.size - 1)
+  }
+
+  claim if fails Stopped(_) {
+    given.size == answers.size + 1 and are_accepted(groups, answers, close, grow, answers.size)
+  }
+
+  woven = selection.apply(part => {
+    given.push(part)
+    answers.get(given.size - 1) else fail Stopped {}
+  }, close, grow)
+
+  prove every place in 0..selection.items.size {
+    is_selected(selection.groups, place) or woven.origins.has(:kept(place))
+  }
+
+  woven
+}
+
+spec fn does_no_harm(woven: Woven<Int>, selection: Selection<Int>) -> Bool {
+  // No unselected item is lost or changed.
+  loses_nothing = every place, item in selection.items {
+    is_selected(selection.groups, place)
+      or any at, origin in woven.origins { origin == :kept(place) and woven.items[at] == item }
+  }
+
+  // No selected item is brought back, and no output leaves its own group's places.
+  misplaces_nothing = every origin in woven.origins {
+    match origin {
+      :kept(place) => not is_selected(selection.groups, place)
+      :made(place, group, _) => selection.groups[group].places.has(place)
+    }
+  }
+
+  // Neither the unselected items nor one group's outputs are repeated, or change their order.
+  reorders_nothing = every later in 0..woven.origins.size {
+    every earlier in 0..later {
+      keep_their_order(woven.origins[earlier], woven.origins[later])
+    }
+  }
+
+  loses_nothing and misplaces_nothing and reorders_nothing
 }
 
 spec fn keep_their_order(earlier: Origin, later: Origin) -> Bool {

@@ -191,22 +191,16 @@ pub fn Selection.apply<T: Copy, E>(
   grow: Policy = :refuse,
 ) -> Woven<T> fails LengthMismatch | E {
   // These claims are about a function that doesn't fail, and whose answer depends on its input
-  // alone.
+  // alone. proved.stet has them for one that keeps state or fails.
   spec returned = @groups.map(group => transform(group.places.map(place => @items[place])))
   spec fits_due = range_list(0, @groups.size)
     .map(number => fit_for(@groups[number], returned[number].size, close, grow))
 
   // A call only fails if a policy refuses, and then it names the first group that was refused.
-  claim succeeds
-    == every number, group in @groups { not is_refused(group, returned[number].size, close, grow) }
+  claim succeeds == are_accepted(@groups, returned, close, grow, @groups.size)
   claim if fails LengthMismatch(mismatch) {
-    any number, group in @groups {
-      mismatch.group == group
-        and mismatch.returned == returned[number].size
-        and is_refused(group, mismatch.returned, close, grow)
-        and every earlier in 0..number {
-          not is_refused(@groups[earlier], returned[earlier].size, close, grow)
-        }
+    any number in 0..@groups.size {
+      is_first_refusal(mismatch, @groups, returned, close, grow, number)
     }
   }
 
@@ -233,10 +227,8 @@ pub fn Selection.apply<T: Copy, E>(
       fits[number].count == outputs[number].size and fits[number].suits(@groups[number])
     }
 
+    invariant every number, fit in fits { fit == fit_for(@groups[number], fit.count, close, grow) }
     invariant identical(outputs, returned[..done]) and fits == fits_due[..done]
-    invariant every number in 0..done {
-      not is_refused(@groups[number], returned[number].size, close, grow)
-    }
 
     output = transform(group.places.map(place => @items[place]))
     prove identical(output, returned[done])
@@ -258,11 +250,39 @@ pub fn Selection.apply<T: Copy, E>(
   Woven { items, origins, groups: @groups }
 }
 
-spec fn fit_for(group: Group, count: Size, close: Policy, grow: Policy) -> Fit {
+// The group with this number is the first that's refused, and the mismatch is true of it.
+internal spec fn is_first_refusal<T: Exact>(
+  mismatch: LengthMismatch,
+  groups: [Group],
+  outputs: [List<T>],
+  close: Policy,
+  grow: Policy,
+  number: Int,
+) -> Bool {
+  mismatch.group == groups[number]
+    and mismatch.returned == outputs[number].size
+    and is_refused(groups[number], mismatch.returned, close, grow)
+    and are_accepted(groups, outputs, close, grow, number)
+}
+
+// None of the first few groups is refused.
+internal spec fn are_accepted<T: Exact>(
+  groups: [Group],
+  outputs: [List<T>],
+  close: Policy,
+  grow: Policy,
+  count: Int,
+) -> Bool {
+  every number in 0..count {
+    not is_refused(groups[number], outputs[number].size, close, grow)
+  }
+}
+
+internal spec fn fit_for(group: Group, count: Size, close: Policy, grow: Policy) -> Fit {
   Fit { count, policy: if count < group.places.size { close } else { grow } }
 }
 
-spec fn is_refused(group: Group, count: Size, close: Policy, grow: Policy) -> Bool {
+spec fn is_refused(group: Group, count: Int, close: Policy, grow: Policy) -> Bool {
   (count < group.places.size and close == :refuse)
     or (count > group.places.size and grow == :refuse)
 }

@@ -16,13 +16,19 @@ pub fn Group.passing<T, E>(self, items: [T], passes: fn(T) -> Bool fails E) -> L
     rise_below(result, items.size) and is_within(result, @places)
   }
 
-  claim if succeeds { result == @places.filter(place => passes(items[place])) }
+  claim if succeeds {
+    every place in @places {
+      passes(items[place]) returns answer and result.has(place) == answer
+    }
+  }
 
   var passed = List<Size>()
   for rank, place in @places {
     invariant is_within(passed, @places[..rank])
     invariant if rise_below(@places, items.size) { rise_below(passed, items.size) }
-    invariant passed == @places[..rank].filter(asked => passes(items[asked]))
+    invariant every asked in @places[..rank] {
+      passes(items[asked]) returns answer and passed.has(asked) == answer
+    }
 
     if passes(items[place]) { passed.push(place) }
   }

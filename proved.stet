@@ -68,10 +68,29 @@ pub fn apply(
   woven
 }
 
+pub data Stopped {}
+
+// These fail when their tables have no answer.
+
+pub fn matching_or_fail(take selection: Selection<Int>, answers: Map<Int, Bool>) -> Selection<Int> {
+  selection.matching(item => answers.get(item) else fail Stopped {})
+}
+
+pub fn group_by_or_fail(take selection: Selection<Int>, keys: Map<Int, Text>) -> Selection<Int> {
+  selection.group_by(item => copy keys.get(item) else fail Stopped {})
+}
+
+pub fn apply_or_fail(
+  selection: Selection<Int>,
+  answers: Answers,
+  close: Policy,
+  grow: Policy,
+) -> Woven<Int> {
+  selection.apply(part => answers.get(part) else fail Stopped {}, close, grow)
+}
+
 // A closure that keeps state, as a shuffle does, can give any answer on any call, or fail. So these
 // give out a list of answers in turn, and fail when it runs out.
-
-pub data Stopped {}
 
 fn next<T>(edit answers: List<T>) -> T { answers.pop() else fail Stopped {} }
 

@@ -93,6 +93,9 @@ pub fn Selection.matching<T, E>(take self, passes: fn(T) -> Bool fails E) -> Sel
   for done, group in @groups {
     invariant are_sound(groups, @items.size) and narrows(groups, @groups[..done])
     invariant keep_keys(groups, @groups[..done]) and keep_order(groups, @groups)
+    invariant every earlier in @groups[..done] {
+      every place in earlier.places { passes(@items[place]) succeeds }
+    }
 
     // Here and in range, the call would keep a guard if it said `group` for `@groups[done]`.
     add_group(edit groups, group.keys, @groups[done].passing(@items, passes))
@@ -190,15 +193,19 @@ pub fn Selection.apply<T: Copy, E>(
   close: Policy = :refuse,
   grow: Policy = :refuse,
 ) -> Woven<T> fails LengthMismatch | E {
-  // These claims are about a function that doesn't fail, and whose answer depends on its input
-  // alone. proved.stet has them for one that keeps state or fails.
+  // These claims are about a function whose answer depends on its input alone. proved.stet has them
+  // for one that keeps state.
+  spec always_answers = every group in @groups {
+    transform(group.places.map(place => @items[place])) succeeds
+  }
+
   spec returned = @groups.map(group => transform(group.places.map(place => @items[place])))
   spec fits_due = range_list(0, @groups.size)
     .map(number => fit_for(@groups[number], returned[number].size, close, grow))
 
-  // A call only fails if a policy refuses, and then it names the first group that was refused.
-  claim succeeds == are_accepted(@groups, returned, close, grow, @groups.size)
-  claim if fails LengthMismatch(mismatch) {
+  // A call only fails if the function does or a policy refuses. A refusal names its first group.
+  claim succeeds == (always_answers and are_accepted(@groups, returned, close, grow, @groups.size))
+  claim if always_answers and fails LengthMismatch(mismatch) {
     any number in 0..@groups.size {
       is_first_refusal(mismatch, @groups, returned, close, grow, number)
     }
@@ -228,10 +235,16 @@ pub fn Selection.apply<T: Copy, E>(
     }
 
     invariant every number, fit in fits { fit == fit_for(@groups[number], fit.count, close, grow) }
-    invariant identical(outputs, returned[..done]) and fits == fits_due[..done]
+    invariant every earlier in @groups[..done] {
+      transform(earlier.places.map(place => @items[place])) succeeds
+    }
+
+    invariant if always_answers {
+      identical(outputs, returned[..done]) and fits == fits_due[..done]
+    }
 
     output = transform(group.places.map(place => @items[place]))
-    prove identical(output, returned[done])
+    prove if always_answers { identical(output, returned[done]) }
     chosen = if output.size < group.places.size { close } else { grow }
     if chosen == :refuse and output.size != group.places.size {
       fail LengthMismatch { group, returned: output.size }

@@ -126,6 +126,12 @@ test reversed_between {
   5, 9               => [0, 1, 2, 3, 4]
 }
 
+// The claims of range are about any end, so they can't notice a wrong default.
+test "a range with no end reaches the last item of a long list" {
+  numbers = List.filled_by(200_000, place => place)
+  expect select(numbers).range(2).apply(_ => [], close: :last).items == [0, 1]
+}
+
 test "a nested range counts the selected items, and a nested test looks inside the range" {
   numbers = [1, 2, 3, 4, 6, 8]
   first_two_evens = select(numbers).matching(is_even).range(0, 2)

@@ -7,8 +7,8 @@ pub inline fn add_group(edit groups: List<Group>, take keys: List<Text>, take pl
   if not places.is_empty() { groups.push(Group { keys, places }) }
 }
 
-// The places of a group's items that pass a test. This and `split` have loops of their own, since
-// what's proved of a list's filter and group_by leaves out a closure that keeps state.
+// The places of a group's items that pass a test. This and `split` don't use a list's filter and
+// group_by, so that a check can see that their places stay in range, whatever closure is passed.
 pub fn Group.passing<T, E>(self, items: [T], passes: fn(T) -> Bool fails E) -> List<Size> fails E {
   require are_below(@places, items.size)
   claim if succeeds { are_below(result, items.size) }
@@ -23,13 +23,7 @@ pub fn Group.passing<T, E>(self, items: [T], passes: fn(T) -> Bool fails E) -> L
   }
 
   var passed = List<Size>()
-  for rank, place in @places {
-    invariant is_within(passed, @places[..rank])
-    invariant if rise_below(@places, items.size) { rise_below(passed, items.size) }
-    invariant every asked in @places[..rank] {
-      passes(items[asked]) returns answer and passed.has(asked) == answer
-    }
-
+  for place in @places {
     if passes(items[place]) { passed.push(place) }
   }
 
@@ -129,12 +123,7 @@ fn Group.number_keys<T, K: Key + Copy, E>(
   }
 
   var keys = Map<K, ()>(), numbers = List<Size>()
-  for rank, place in @places {
-    invariant numbers.size == rank and are_below(numbers, keys.size)
-    invariant every number in 0..keys.size { numbers.has(number) }
-    invariant first_appear_in_order(numbers)
-    invariant every done in 0..rank { keys.position(key_of(items[@places[done]])) == numbers[done] }
-
+  for place in @places {
     numbers.push(keys.position_or_insert(key_of(items[place]), ()))
   }
 

@@ -65,6 +65,7 @@ fn in_place_order(shares: [Share?], fits: [Fit]) -> List<Origin> {
 
   var origins = List<Origin>()
   for place, entry in shares {
+    // So far it has just the origins of the earlier places.
     invariant every origin: Origin {
       origins.has(origin) == (is_listed(origin, shares) and place_of(origin) < place)
     }

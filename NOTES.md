@@ -12,6 +12,10 @@
 4. When lengths differ, only my policy decides which places close or grow. If it refuses, the call fails and names the group.
 5. The result says truthfully where each of its items came from.
 6. A nested selection never takes in an item that the outer one left out, and never mixes two of its groups.
+7. Grouping leaves no item out, and puts the items of a group that have the same key together.
+8. A group's keys, and a numbered item's position, are true.
+9. These rules hold even if my function keeps state, as a shuffle does.
+10. The package doesn't panic unless I give it a bad range, so I can use it under `must not panic`.
 
 ## Other rules
 - Groups come in the order in which their keys first appear, and nested groups follow their outer group's order. Narrowing a selection doesn't reorder them.

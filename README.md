@@ -59,11 +59,23 @@ expect sorted.items.map(row => row.place) == [0, 2, 1]
 - A function that changes nothing gives back the original list.
 - Everything that the function returns is in the result once, in order, and in the place of its own group that the policy gives it. Nothing else is there.
 - `:first` and `:last` close or grow just the places at that end, and with `:evenly` no two places differ by more than one item.
-- `apply` fails exactly when a policy refuses some group's length, and names the first such group.
-- Each origin is true of its item.
+- The function is given each group's items once, in order, and isn't run again after it fails or is refused.
+- `apply` fails exactly when the function does or a policy refuses some group's length. A refusal names the first such group.
+- Each origin is true of its item, and `numbered` pairs every item with its own position.
 - Groups never overlap, and each group of a nested selection lies within one group of the outer one.
-- `matching` and `range` select exactly the items that they should, and all the items of a group from `group_by` have the same key.
+- `matching` and `range` select exactly the items that they should, and never split, rename or reorder groups.
+- `group_by` leaves no item out, and two items of a group stay together exactly if they have the same key. The new groups follow the order of the outer ones, and then of their first items.
+- A group's `keys` are true: `select` gives it none, and each `group_by` adds the text of its items' key.
+- Nothing in the package panics, unless a range breaks `0 <= start <= end` or memory runs out. So a program that says `must not panic` can use it, and only has to prove its own ranges and closures.
 
-The proofs are for calls that return, on lists of Int, with any test, key or function that depends only on its argument and doesn't fail. proved.stet has those that aren't beside the code.
+proved.stet has the proofs that aren't beside the code.
 
-It's only tested that `group_by` leaves no item out, that no group is split without cause, and how groups are ordered and named. tests/model.tests compares those, and whole results, with a slow model. Other types of item, closures that fail or keep state, `numbered` and the failure's message are tested by examples. Indexes and a range's bounds are checked at run time.
+### Where the proofs stop
+They're for calls that end, on lists of Int, with keys that are Int or Text. Your function may keep state, as a shuffle does, or fail. So may a test or a key, but if one of those keeps state, it's only tested that the selected items, the groups and their names follow its answers. That a function which changes nothing gives back the list is proved for `part => part`.
+
+These are only tested too:
+- That a test or a key is asked once about each item, in order. tests/model.tests compares those calls, and whole results, with a slow model, using closures that keep state and functions that fail.
+- Other types of item and key, the defaults of `end`, `close` and `grow`, the failure's message, and that time grows in proportion to the list. These have examples.
+- That another project can be released under `must not panic`. test/must-not-panic.sh releases one.
+
+A range's bounds are checked at run time, unless your program proves them.

@@ -1,0 +1,30 @@
+#!/bin/sh
+# Checks what another project can call.
+set -eu
+
+package=$PWD
+project=$(mktemp -d)
+trap 'rm -rf "$project"' EXIT
+cd "$project"
+mkdir src
+head -n 1 "$package/package.stet" > package.stet
+
+cat > src/main.stet <<'END'
+import me/weave
+
+fn main() {
+  evens = weave.select([1, 2, 4]).matching(n => n % 2 == 0)
+  woven = evens.apply(part => [part.sum()], close: :last)
+  Console.print("{woven.groups[0].passing(woven.items, n => n > 0)}")
+}
+END
+
+stet add "$package" me/weave > added.txt 2>&1 || { cat added.txt; exit 1; }
+
+# A group's places are in the original list, so this would panic on the shorter one.
+if stet check > checked.txt 2>&1; then
+  echo "a user can call Group.passing"
+  exit 1
+fi
+
+grep 'error: .*passing' checked.txt || { cat checked.txt; exit 1; }

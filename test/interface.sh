@@ -21,6 +21,25 @@ END
 
 stet add "$package" me/weave > added.txt 2>&1 || { cat added.txt; exit 1; }
 
+# The proof that nothing panics takes each `require` as given. So a user may only be offered the
+# functions that README.md describes, and only range may ask anything of its caller. An alias such
+# as weave.Group exports its type's pub methods too, so this asks stet for the list.
+stet doc me/weave > doc.txt
+
+# This keeps each function's name and its `require`, and drops its signature and its comment.
+sed -n 's/^| pub fn //p' doc.txt \
+  | sed -e 's| *//.*||' -e 's/[<(].* require / require /' -e '/ require /!s/[<(].*//' \
+  | LC_ALL=C sort > offered.txt
+
+diff - offered.txt <<'END'
+Selection.apply
+Selection.group_by
+Selection.matching
+Selection.range require 0 <= start <= end
+numbered
+select
+END
+
 # A group's places are in the original list, so this would panic on the shorter one.
 if stet check > checked.txt 2>&1; then
   echo "a user can call Group.passing"

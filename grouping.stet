@@ -1,5 +1,6 @@
 // The groups of a selection, and the rules that they keep.
 
+// weave.stet exports this type, and any pub method with it, so its helpers are internal.
 pub data Group { keys: List<Text>, places: List<Size> }
 
 // A group with no items is left out, since it would have no place for the function's output.
@@ -9,7 +10,8 @@ pub inline fn add_group(edit groups: List<Group>, take keys: List<Text>, take pl
 
 // The places of a group's items that pass a test. This and `split` don't use a list's filter and
 // group_by, so that a check can see that their places stay in range, whatever closure is passed.
-pub fn Group.passing<T, E>(self, items: [T], passes: fn(T) -> Bool fails E) -> List<Size> fails E {
+internal fn Group.passing<T, E>(self, items: [T], passes: fn(T) -> Bool fails E) -> List<Size>
+    fails E {
   require are_below(@places, items.size)
   claim if succeeds { are_below(result, items.size) }
   claim if succeeds and rise_below(@places, items.size) {
@@ -31,7 +33,7 @@ pub fn Group.passing<T, E>(self, items: [T], passes: fn(T) -> Bool fails E) -> L
 }
 
 // The places of a range of a group's own items, in a list of this size.
-pub fn Group.between(self, start: Int, end: Int, size: Size) -> List<Size> {
+internal fn Group.between(self, start: Int, end: Int, size: Size) -> List<Size> {
   require 0 <= start <= end and are_below(@places, size)
   claim are_below(result, size)
 
@@ -39,7 +41,7 @@ pub fn Group.between(self, start: Int, end: Int, size: Size) -> List<Size> {
 }
 
 // A group's parts, one for each key, in the order in which the keys first appear.
-pub fn Group.split<T, K: Key + Copy + Shown, E>(
+internal fn Group.split<T, K: Key + Copy + Shown, E>(
   self,
   items: [T],
   key_of: fn(T) -> K fails E,

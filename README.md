@@ -41,6 +41,8 @@ The output goes into its group's places in order. `close` says what happens if i
 
 Both are `:refuse` unless you say otherwise. The call then fails with a `LengthMismatch`, which has the first offending `group`, with its `keys` and `places`, and the number of items `returned`. It prints as `group ann has 2 items, but the function returned 3`.
 
+If your function calls `apply` itself, a mismatch from that inner call passes through unchanged. Its `places` count within the part that your function was given, and its `keys` leave out the outer group's. Chain the selections instead, to have the group named in full.
+
 A policy goes by lengths alone. If your function drops an item, the place that closes is the policy's choice, and needn't be that item's.
 
 ## Where each item came from

@@ -278,3 +278,10 @@ test "a mismatch from a call inside the function can be caught outside it" {
 
   expect refused == [1]
 }
+
+test "a mismatch from a call inside the function is about the part that it was given" {
+  // The refund is row 2 of the sales, and row 1 of bo's.
+  expect by_customer().apply(part => {
+    select(part).matching(sale => sale.amount < 0).apply(_ => []).items
+  }, close: :last) fails LengthMismatch { group: Group { keys: [], places: [1] }, returned: 0 }
+}

@@ -28,7 +28,7 @@ expect woven.origins[6] == :kept(place: 5)
 | `.group_by(key)` | Splits each group by a key, which can be any value that a Map takes and a string can show. Put an optional key in a tuple or a `data` record. |
 | `.apply(function, close, grow)` | Runs the function once on each group, and returns the new `items`, their `origins` and the `groups`. |
 
-Chain these in any order to nest them. A selection can be kept and used again, and the original list never changes. No group is empty, so if nothing is selected the function isn't run. If your test, key or function fails, the call fails in the same way. Time and memory grow in proportion to the list and the output.
+Chain these in any order to nest them. A selection can be kept and used again, and the original list never changes. No group is empty, so if nothing is selected the function isn't run. If your test, key or function fails, the call fails in the same way. Time and memory grow in proportion to the list and the output, including its `groups`. Each group has its own copy of the text of all its keys, so keep a key short if you split its group many ways.
 
 ## When lengths differ
 The output goes into its group's places in order. `close` says what happens if it's shorter, and `grow` if it's longer. Here the dots of `a.b.c.d.e` are replaced by digits:
@@ -68,7 +68,7 @@ expect sorted.items.map(row => row.place) == [0, 2, 1]
 - `matching` and `range` select exactly the items that they should, and never split, rename or reorder groups.
 - `group_by` leaves no item out, and two items of a group stay together exactly if they have the same key. The new groups follow the order of the outer ones, and then of their first items.
 - A group's `keys` are true: `select` gives it none, and each `group_by` adds the text of its items' key.
-- Nothing in the package panics, unless a range breaks `0 <= start <= end` or memory runs out. So a program that says `must not panic` can use it, and only has to prove its own ranges and closures.
+- Nothing in the package panics, unless a range breaks `0 <= start <= end` or memory runs out. So a program that says `must not panic` can use it, and only has to prove its own code, including its ranges and closures.
 
 proved.stet has the proofs that aren't beside the code.
 
@@ -79,5 +79,6 @@ These are only tested too:
 - That a test or a key is asked once about each item, in order. tests/model.tests compares those calls, and whole results, with a slow model, using closures that keep state and functions that fail.
 - Other types of item and key, the defaults of `end`, `close` and `grow`, the failure's message, and that time grows in proportion to the list. These have examples.
 - That another project can be released under `must not panic`. test/must-not-panic.sh releases one.
+- That `range` is the only function that asks anything of its caller, which the proof about panics relies on. test/interface.sh lists what another project can call.
 
 A range's bounds are checked at run time, unless your program proves them.

@@ -26,9 +26,9 @@ stet add "$package" me/weave > added.txt 2>&1 || { cat added.txt; exit 1; }
 # as weave.Group exports its type's pub methods too, so this asks stet for the list.
 stet doc me/weave > doc.txt
 
-# This keeps each function's name and its `require`, and drops its signature and its comment.
+# This keeps each function's name and every `require`, and drops its signature and its comment.
 sed -n 's/^| pub fn //p' doc.txt \
-  | sed -e 's| *//.*||' -e 's/[<(].* require / require /' -e '/ require /!s/[<(].*//' \
+  | sed -e 's| *//.*||' -e 's/ require /#&/' -e 's/[<(][^#]*//' -e 's/#//' \
   | LC_ALL=C sort > offered.txt
 
 diff - offered.txt <<'END'

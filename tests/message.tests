@@ -42,3 +42,76 @@ test "a group with no keys is called the selection" {
   mismatch = refusal(weave.select([3, 4, 5]).matching(n => n % 2 == 1))
   expect "{mismatch}" == "the selection has 2 items, but the function returned 0"
 }
+
+// Reads the keys back from such a message, as a user would.
+fn keys_in(message: Str) -> List<Text>? {
+  name = try message.strip_suffix(" has 1 item, but the function returned 0")
+  var keys = List<Text>()
+  if name == "the selection" { return keys }
+  var rest = try name.strip_prefix("group ")
+  loop {
+    keys.push(try read_key(edit rest))
+    if rest.is_empty() { return keys }
+    rest = try rest.strip_prefix(" / ")
+  }
+}
+
+fn read_key(edit rest: Str) -> Text? {
+  if rest.next_char() != '"' { return none }
+  var key = ""
+  loop {
+    match try rest.next_char() {
+      '"' => return key
+      '\\' => key.push_char(try read_escape(edit rest))
+      plain => key.push_char(plain)
+    }
+  }
+}
+
+fn read_escape(edit rest: Str) -> Char? {
+  match try rest.next_char() {
+    '"' => '"'
+    '\\' => '\\'
+    'n' => '\n'
+    'x' => {
+      high = try (try rest.next_char()).to_digit(16)
+      low = try (try rest.next_char()).to_digit(16)
+      Char(u8(16 * high + low))
+    }
+    else => none
+  }
+}
+
+// If the keys can be read back, then no other keys print the same name.
+fn expect_readable(keys: List<Text>) {
+  message = message_for(keys)
+  expect keys_in(message) == keys
+  expect message.bytes.all(byte => byte >= ' ')  // So it has no line feed, return or form feed.
+}
+
+test "the message is one line, and any keys can be read back from it" (keys: List<Text>) {
+  expect_readable(keys)
+}
+
+// Generated text seldom looks like the message's own punctuation.
+const pieces: List<Text> = ["", " ", " / ", `"`, `\`, "\n", "n", "x09", "[", "]", ", "]
+
+test "so can keys that look like parts of the message" {
+  pairs = pieces.flat_map(first => pieces.map(second => first + second))
+  for outer in pairs {
+    for inner in pairs { expect_readable([outer, inner]) }
+  }
+}
+
+test "every character can be read back, and is written as it is when the keys are printed" {
+  var every_char = ""
+  for code in u32(0)..=0x10ffff {
+    if Char.of(code) is some(char) { every_char.push_char(char) }
+  }
+
+  // This key is also megabytes long, so it shows that none is cut short.
+  keys: List<Text> = [every_char]
+  expect_readable(keys)
+  name = message_for(keys).trim_prefix("group ").cut_last_text(" has ").0
+  expect "[{name}]" == "{keys}"
+}

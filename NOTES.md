@@ -7,7 +7,7 @@
 - **Should a dropped item's own place be the one that closes?** It needn't be, since a policy only sees lengths. Removing repeats from the nonzero items of `[1, 0, 1, 0, 2]` with `close: :last` gives `[1, 0, 2, 0]`, so the 2 moves. Closing the item's own place would need a second kind of call, whose function says which items it kept.
 - **Should a range that ends before it starts be empty?** It panics, as the caller's mistake. So `range(1, items.size - 1)`, for all but the first and last, panics on a list of fewer than two items. Treating it as empty would suit that caller, and hide swapped bounds.
 - **Should a mismatch from an `apply` inside the function name the outer group too?** It passes through unchanged, like any failure of the function, so a caller can't tell it from the outer call's own. Wrapping it would tell them apart, but callers would have a second type of failure to catch.
-- **Should the failure's message quote keys?** It doesn't, so a blank key prints as `group  has 3 items`, and the key `a / b` reads like two nested ones. The failure's `keys` and `places` are exact.
+- **Should the failure's message escape Unicode's other line separators?** It doesn't, since a key is written as it is when `keys` is printed, which only escapes quotes, backslashes and the characters below a space. So U+0085, U+2028 and U+2029 stay as they are. Stet doesn't end a line at them, but some editors do. Escaping them would make the message spell a key differently from `keys`.
 
 ## Rules that must always hold
 1. Items that I didn't select keep their values and their order among themselves.
@@ -20,6 +20,7 @@
 8. A group's keys, and a numbered item's position, are true.
 9. These rules hold even if my function keeps state, as a shuffle does.
 10. The package doesn't panic unless I give it a bad range, so I can use it under `must not panic`.
+11. A failure's message is one line, and I can read each of its group's keys from it exactly. Groups whose `keys` differ never print the same name.
 
 ## Other rules
 - Groups come in the order in which their keys first appear, and nested groups follow their outer group's order. Narrowing a selection doesn't reorder them.

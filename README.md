@@ -39,7 +39,11 @@ The output goes into its group's places in order. `close` says what happens if i
 | `:last` | `a1b2cde` | `a1b2c3d456e` |
 | `:evenly` | `a1bc2de` | `a12b3c45d6e` |
 
-Both are `:refuse` unless you say otherwise. The call then fails with a `LengthMismatch`, which has the first offending `group`, with its `keys` and `places`, and the number of items `returned`. It prints as `group ann has 2 items, but the function returned 3`.
+Both are `:refuse` unless you say otherwise. The call then fails with a `LengthMismatch`, which has the first offending `group`, with its `keys` and `places`, and the number of items `returned`. It prints as `group "ann" has 2 items, but the function returned 3`.
+
+That message is one line. It has each key's text in double quotes, outermost first, as in `group "ann" / "2026"`, and calls a group with no keys `the selection`. Inside the quotes a key is written as it is when you print `keys`, with `\"` for a quote, `\\` for a backslash, `\n` for a line break, `\x09` for a tab, and so on. The `keys` themselves are plain.
+
+`"{mismatch}"` and `Console.print` give the message exactly. `Log.line` and `Console.line` quote and escape it again, as they do any text. They cut it at 1,000 bytes, and so does a `main` that fails with it.
 
 If your function calls `apply` itself, a mismatch from that inner call passes through unchanged. Its `places` count within the part that your function was given, and its `keys` leave out the outer group's. Chain the selections instead, to have the group named in full.
 
@@ -77,7 +81,8 @@ They're for calls that end, on lists of Int, with keys that are Int or Text. You
 
 These are only tested too:
 - That a test or a key is asked once about each item, in order. tests/model.tests compares those calls, and whole results, with a slow model, using closures that keep state and functions that fail.
-- Other types of item and key, the defaults of `end`, `close` and `grow`, the failure's message, and that time grows in proportion to the list. These have examples.
+- The failure's message. tests/message.tests checks that it's one line, and reads the exact keys back from it, for generated keys and for every character.
+- Other types of item and key, the defaults of `end`, `close` and `grow`, and that time grows in proportion to the list. These have examples.
 - That another project can be released under `must not panic`. test/must-not-panic.sh releases one.
 - That `range` is the only function that asks anything of its caller, which the proof about panics relies on. test/interface.sh lists what another project can call.
 

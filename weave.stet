@@ -34,11 +34,15 @@ pub data LengthMismatch { group: Group, returned: Size }
 
 LengthMismatch is Shown {
   fn text(self) -> Text {
-    name = if @group.keys.is_empty() { "the selection" } else { "group {@group.keys.join(" / ")}" }
+    keys = @group.keys.map(quoted).join(" / ")
+    name = if @group.keys.is_empty() { "the selection" } else { "group {keys}" }
     given = @group.places.size.with_noun("item", "items")
     "{name} has {given}, but the function returned {@returned}"
   }
 }
+
+// A key in quotes, escaped just as it is when a list of keys is printed.
+fn quoted(key: Text) -> Text { "{[key]}".trim_prefix("[").trim_suffix("]") }
 
 // Where an item of the result came from. A place is a position in the original list.
 // - `:kept(place)`: it wasn't selected, and is the item that was at that place.

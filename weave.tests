@@ -111,7 +111,7 @@ fn message(keys: List<Text>, places: List<Size>, returned: Size) -> Text {
 
 test message {
   [], [4], 0                 => "the selection has 1 item, but the function returned 0"
-  ["ann", "2026"], [1, 4], 3 => "group ann / 2026 has 2 items, but the function returned 3"
+  ["ann", "2026"], [1, 4], 3 => `group "ann" / "2026" has 2 items, but the function returned 3`
 }
 
 fn reversed_between(start: Int, end: Int) -> List<Int> {

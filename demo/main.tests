@@ -10,5 +10,7 @@ test "the demo prints a playlist and its reports" {
   expect printed.contains("  ann        -3  (row 2, left alone)\n")
   expect printed.contains("  ann total  30  (output 2 for ann, at row 3)\n")
   expect printed.contains("  bo         12  (output 0 for bo, at row 1)\n")
-  expect printed.ends_with("A strict call: group ann has 2 items, but the function returned 3\n")
+  expect printed.ends_with(
+    "A strict call: group \"ann\" has 2 items, but the function returned 3\n"
+  )
 }

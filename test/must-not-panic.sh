@@ -88,5 +88,5 @@ diff - printed.txt <<'END'
 [false, true, false]
 [1, 0]
 [4, 1, 6, 3, 0, 5, 2, 7]
-group ABBA has 2 items, but the function returned 0
+group "ABBA" has 2 items, but the function returned 0
 END

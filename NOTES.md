@@ -1,12 +1,6 @@
 # Notes
 
 ## Open questions about the spec
-- **What does "where every output came from" mean for a function that the package can't see into?** A sort or a running total returns plain values, so which input became which output can't be known. An origin says what can be: the original position of an unselected item, or else the group, the position in the function's output and the place that it filled. To follow single items through a function, the caller numbers them first.
-- **Should the function run when nothing is selected?** It doesn't, since no place was vacated for its output. So an empty range isn't a way to insert items.
-- **Which policies are wanted?** The spec names none. Here the first places, the last places or evenly spread ones close or grow. No policy drops an output or brings back a replaced item, and a call is strict unless it says otherwise.
-- **Should a dropped item's own place be the one that closes?** It needn't be, since a policy only sees lengths. Removing repeats from the nonzero items of `[1, 0, 1, 0, 2]` with `close: :last` gives `[1, 0, 2, 0]`, so the 2 moves. Closing the item's own place would need a second kind of call, whose function says which items it kept.
-- **Should a range that ends before it starts be empty?** It panics, as the caller's mistake. So `range(1, items.size - 1)`, for all but the first and last, panics on a list of fewer than two items. Treating it as empty would suit that caller, and hide swapped bounds.
-- **Should a mismatch from an `apply` inside the function name the outer group too?** It passes through unchanged, like any failure of the function, so a caller can't tell it from the outer call's own. Wrapping it would tell them apart, but callers would have a second type of failure to catch.
 - **Should the failure's message escape Unicode's other line separators?** It doesn't, since a key is written as it is when `keys` is printed, which only escapes quotes, backslashes and the characters below a space. So U+0085, U+2028 and U+2029 stay as they are. Stet doesn't end a line at them, but some editors do. Escaping them would make the message spell a key differently from `keys`.
 
 ## Rules that must always hold

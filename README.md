@@ -41,7 +41,7 @@ The output goes into its group's places in order. `close` says what happens if i
 
 Both are `:refuse` unless you say otherwise. The call then fails with a `LengthMismatch`, which has the first offending `group`, with its `keys` and `places`, and the number of items `returned`. It prints as `group "ann" has 2 items, but the function returned 3`.
 
-That message is one line. It has each key's text in double quotes, outermost first, as in `group "ann" / "2026"`, and calls a group with no keys `the selection`. Inside the quotes a key is written as it is when you print `keys`, with `\"` for a quote, `\\` for a backslash, `\n` for a line break, `\x09` for a tab, and so on. The `keys` themselves are plain.
+That message is one line. It has each key's text in double quotes, outermost first, as in `group "ann" / "2026"`, and calls a group with no keys `the selection`. Inside the quotes a key is written as it is when you print `keys`, with `\"` for a quote, `\\` for a backslash, `\n` for a line break, `\x09` for a tab, and so on. The `keys` themselves are plain. Like printed keys, the message leaves U+0085, U+2028 and U+2029 unescaped. Stet doesn't end a line at them, but some editors do.
 
 `"{mismatch}"` and `Console.print` give the message exactly. `Log.line` and `Console.line` quote and escape it again, as they do any text. They cut it at 1,000 bytes, and so does a `main` that fails with it.
 

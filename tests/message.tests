@@ -32,6 +32,11 @@ test message_for {
   ["a\tb"]       => `group "a\x09b" has 1 item, but the function returned 0`
 }
 
+test "Unicode's other line separators aren't escaped" {
+  key = "a\u{85}b\u{2028}c\u{2029}"
+  expect message_for([key]) == "group \"{key}\" has 1 item, but the function returned 0"
+}
+
 test "a number is quoted in the message, and plain in the keys" {
   mismatch = refusal(weave.select([3, 4, 5]).group_by(n => n % 2))
   expect "{mismatch}" == `group "1" has 2 items, but the function returned 0`

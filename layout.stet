@@ -1,15 +1,34 @@
-// Works out where everything goes in the result. That depends on lengths alone, so it sees no
-// items.
+// Works out where everything goes in the result. That depends on lengths and leads alone, so it
+// sees no items.
 import ./grouping { Group, are_sound, is_selected, lie_below }
+import ./placement { Placement }
 import ./policy { Policy, outputs_before, rank_for }
 
 pub type Origin = kept(place: Size) | made(place: Size, group: Size, output: Size)
 
-// How many items the function returned for a group, and the policy that shares them out.
-pub data Fit { count: Size, policy: Policy }
+// How many items the function returned for a group, and how they're shared among its places.
+pub data Fit { count: Size, sharing: Sharing }
 
-// Whether the policy accepts this many items for the group.
-pub fn Fit.suits(self, group: Group) -> Bool { @policy != :refuse or @count == group.places.size }
+pub type Sharing = by_policy(Policy) | by_leads(Placement)
+
+// Whether this many items can be shared among the group's places in this way.
+pub fn Fit.suits(self, group: Group) -> Bool {
+  match @sharing {
+    :by_policy(chosen) => chosen != :refuse or @count == group.places.size
+    :by_leads(placed) => placed.place_count == group.places.size and placed.output_count == @count
+  }
+}
+
+// How many of the items go in the group's places before number rank.
+fn Fit.count_before(self, group: Group, rank: Size) -> Size {
+  require @suits(group) and group.places.size > 0 and rank <= group.places.size
+  claim result <= @count
+
+  match @sharing {
+    :by_policy(chosen) => outputs_before(chosen, group.places.size, @count, rank)
+    :by_leads(placed) => placed.bounds[rank]
+  }
+}
 
 // The part of a group's output that goes in one of its places.
 data Share { group: Size, start: Size, end: Size }
@@ -47,8 +66,8 @@ fn share_out(size: Size, groups: [Group], fits: [Fit]) -> List<Share?> {
 
       shares[place] = Share {
         group: number,
-        start: outputs_before(fit.policy, group.places.size, fit.count, rank),
-        end: outputs_before(fit.policy, group.places.size, fit.count, rank + 1),
+        start: fit.count_before(group, rank),
+        end: fit.count_before(group, rank + 1),
       }
     }
   }
@@ -106,7 +125,7 @@ pub spec fn is_layout(origins: [Origin], size: Int, groups: [Group], fits: [Fit]
     and is_in_order(origins)
 }
 
-// An unselected item belongs in its own place, and an output in the place that the policy gives it.
+// An unselected item belongs in its own place, and an output in the place that its fit gives it.
 pub spec fn belongs(origin: Origin, size: Int, groups: [Group], fits: [Fit]) -> Bool {
   match origin {
     :kept(place) => place < size and not is_selected(groups, place)
@@ -114,9 +133,16 @@ pub spec fn belongs(origin: Origin, size: Int, groups: [Group], fits: [Fit]) -> 
       if group >= groups.size or group >= fits.size { return false }
       places = groups[group].places
       fit = fits[group]
-      output < fit.count
-        and places.get(rank_for(fit.policy, places.size, fit.count, output)) == place
+      output < fit.count and places.get(fit.rank_of(places.size, output)) == place
     }
+  }
+}
+
+// The rank of the place that gets item number `output`.
+pub spec fn Fit.rank_of(self, place_count: Int, output: Int) -> Int {
+  match @sharing {
+    :by_policy(chosen) => rank_for(chosen, place_count, @count, output)
+    :by_leads(placed) => placed.rank_of(output)
   }
 }
 
@@ -159,8 +185,7 @@ spec fn is_share(entry: Share?, number: Int, group: Group, fit: Fit, rank: Int) 
     and share.group == number
     and share.end <= fit.count
     and every output in 0..fit.count {
-      (share.start <= output < share.end)
-        == (rank_for(fit.policy, group.places.size, fit.count, output) == rank)
+      (share.start <= output < share.end) == (fit.rank_of(group.places.size, output) == rank)
     }
 }
 

@@ -2,7 +2,11 @@
 // leads alone. A lead is the rank of an output's first source, or none if it has no sources.
 
 // The place with a given rank gets the outputs from `bounds[rank]` up to `bounds[rank + 1]`.
-pub type Placement { pub readonly bounds: List<Size> }
+pub type Placement {
+  pub readonly place_count: Size,
+  pub readonly output_count: Size,
+  pub readonly bounds: List<Size>,
+} where bounds.size == place_count + 1 and bounds.all(bound => bound <= output_count)
 
 // An output whose lead is new starts a run, which lasts until the next such output. The runs go in
 // the open places, in order.
@@ -23,7 +27,7 @@ pub fn place_outputs(leads: [Size?], place_count: Size) -> Placement {
     bounds.push(outputs_in_runs(run_starts, placed_runs, leads.size))
   }
 
-  Placement { bounds }
+  Placement { place_count, output_count: leads.size, bounds }
 }
 
 // How many outputs have a place once the first few runs do. The outputs that come before any run go
@@ -35,4 +39,9 @@ fn outputs_in_runs(run_starts: [Size], placed_runs: Size, output_count: Size) ->
 
 pub inline fn are_ranks(leads: [Size?], place_count: Size) -> Bool {
   leads.all(lead => lead is not some(rank) or rank < place_count)
+}
+
+// The rank of the place that gets this output, or -1.
+pub spec fn Placement.rank_of(self, output: Int) -> Int {
+  (@bounds.find_where(bound => bound > output) else 0) - 1
 }

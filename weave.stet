@@ -254,7 +254,7 @@ pub fn Selection.apply<T: Copy, E>(
       fail LengthMismatch { group, returned: output.size }
     }
 
-    fits.push(Fit { count: output.size, policy: chosen })
+    fits.push(Fit { count: output.size, sharing: :by_policy(chosen) })
     outputs.push(output)
   }
 
@@ -296,7 +296,7 @@ internal spec fn are_accepted<T: Exact>(
 }
 
 internal spec fn fit_for(group: Group, count: Size, close: Policy, grow: Policy) -> Fit {
-  Fit { count, policy: if count < group.places.size { close } else { grow } }
+  Fit { count, sharing: :by_policy(if count < group.places.size { close } else { grow }) }
 }
 
 spec fn is_refused(group: Group, count: Int, close: Policy, grow: Policy) -> Bool {

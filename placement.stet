@@ -10,7 +10,7 @@ pub type Placement {
 
 // An output whose lead is new starts a run, which lasts until the next such output. The runs go in
 // the open places, in order.
-pub fn place_outputs(leads: [Size?], place_count: Size) -> Placement {
+pub fn place_outputs(leads: [Int?], place_count: Size) -> Placement {
   require are_ranks(leads, place_count)
 
   var is_open = List.filled(place_count, false), run_starts = List<Size>()
@@ -37,8 +37,8 @@ fn outputs_in_runs(run_starts: [Size], placed_runs: Size, output_count: Size) ->
   if placed_runs == 0 { 0 } else { run_starts[placed_runs] }
 }
 
-pub inline fn are_ranks(leads: [Size?], place_count: Size) -> Bool {
-  leads.all(lead => lead is not some(rank) or rank < place_count)
+pub inline fn are_ranks(leads: [Int?], place_count: Size) -> Bool {
+  leads.all(lead => lead is not some(rank) or 0 <= rank < place_count)
 }
 
 // The rank of the place that gets this output, or -1.

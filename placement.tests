@@ -1,5 +1,5 @@
 // How many outputs each place gets.
-fn shares(leads: List<Size?>, place_count: Size) -> List<Int> {
+fn shares(leads: List<Int?>, place_count: Size) -> List<Int> {
   bounds = place_outputs(leads, place_count).bounds
   List.filled_by(place_count, rank => bounds[rank + 1] - bounds[rank])
 }

@@ -6,11 +6,14 @@
 
 pub module
 
+part traced
+
 import ./grouping {
   add_group, add_one_key, are_sound, is_selected, is_split_by_key, keep_keys, keep_order,
   follow_first_items, lie_below, narrows,
 }
 import ./layout { Fit, is_layout, lay_out }
+import ./placement { Placement, place_outputs }
 import ./policy
 
 // Which of a group's places close or grow: :first, :last, :evenly, or :refuse to fail instead.
@@ -34,12 +37,16 @@ pub data LengthMismatch { group: Group, returned: Size }
 
 LengthMismatch is Shown {
   fn text(self) -> Text {
-    keys = @group.keys.map(quoted).join(" / ")
-    name = if @group.keys.is_empty() { "the selection" } else { "group {keys}" }
-    given = @group.places.size.with_noun("item", "items")
-    "{name} has {given}, but the function returned {@returned}"
+    "{name_of(@group)} has {item_count(@group)}, but the function returned {@returned}"
   }
 }
+
+fn name_of(group: Group) -> Text {
+  keys = group.keys.map(quoted).join(" / ")
+  if group.keys.is_empty() { "the selection" } else { "group {keys}" }
+}
+
+fn item_count(group: Group) -> Text { group.places.size.with_noun("item", "items") }
 
 // A key in quotes, escaped just as it is when a list of keys is printed.
 fn quoted(key: Text) -> Text { "{[key]}".trim_prefix("[").trim_suffix("]") }

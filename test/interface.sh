@@ -33,6 +33,7 @@ sed -n 's/^| pub fn //p' doc.txt \
 
 diff - offered.txt <<'END'
 Selection.apply
+Selection.apply_traced
 Selection.group_by
 Selection.matching
 Selection.range require 0 <= start <= end

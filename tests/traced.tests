@@ -1,0 +1,161 @@
+// Examples of the traced call.
+import weave { Group, LengthMismatch, Output, Selection, TraceFailure, Traced }
+
+data Stopped {}
+
+// Reads outputs such as "b[2] c[0,2] p[]", each of which has its sources in brackets.
+fn parse_outputs(answer: Str) -> List<Output<Text>> {
+  answer.words().map(word => {
+    numbers = word[2..word.size - 1].replace(",", " ")
+    Output<Text> {
+      item: word[..1],
+      sources: numbers.words().map(number => number.to_int() else panic("not a number")),
+    }
+  })
+}
+
+// Gives this answer for a playlist's small letters.
+fn edit_playlist(playlist: Str, answer: Str) -> Traced<Text> {
+  songs: List<Text> = playlist.words().map(word => word)
+  small = weave.select(songs).matching(song => song == song.lower_ascii())
+  small.apply_traced(_ => parse_outputs(answer))
+}
+
+// The new playlist, or the failure's message.
+fn edited(playlist: Str, answer: Str) -> Text {
+  traced = edit_playlist(playlist, answer) catch failure { return "{failure}" }
+  traced.items.join(" ")
+}
+
+test edited {
+  "a a X b Y c", "a[0] a[1] c[3]"       => "a a X Y c"
+  "a X b Y c", "p[] b[1] h[2] c[2] q[]" => "X p b Y h c q"
+  "a X b Y c", "p[] q[]"                => "p q X Y"
+  "a X b Y c", ""                       => "X Y"
+  "a X b Y c", "c[2] a[0] b[1]"         => "c X a Y b"
+  "a X b Y c", "a[0] b[1] a[0] c[2]"    => "a X b a Y c"
+}
+
+test "a repeated item's copies share its place and its source" {
+  traced = edit_playlist("a a X b Y c", "a[0] a[1] b[2] b[2] c[3]")
+  expect traced.items.join(" ") == "a a X b b Y c"
+  expect traced.origins[3] == :made(place: 3, group: 0, output: 2)
+  expect traced.origins[4] == :made(place: 3, group: 0, output: 3)
+  expect traced.sources == [[0], [1], [2], [3], [3], [4], [5]]
+  expect traced.groups == [Group { keys: [], places: [0, 1, 3, 5] }]
+}
+
+test "a sort moves items among the open places" {
+  traced = edit_playlist("c X a Y c Z b", "a[1] b[3] b[3] c[0,2]")
+  expect traced.items.join(" ") == "a X b b Y Z c"
+  places = traced.origins.map(origin => match origin {
+    :kept(place) | :made(place, _, _) => place
+  })
+
+  expect places == [0, 1, 2, 2, 3, 5, 6]
+  expect traced.sources == [[2], [1], [6], [6], [3], [5], [0, 4]]
+}
+
+test "sources keep their order and their repeats" {
+  traced = edit_playlist("a X b", "s[1,0,1,1] p[]")
+  expect traced.sources == [[1], [2, 0, 2, 2], []]
+}
+
+test "a bad source fails the call, which names the first one of the first such output" {
+  expect edited("a X b", "a[0] b[1,7,2] c[3]")
+    == "the selection has 2 items, but output 1 names item 7"
+
+  expect edited("X a", "a[1]") == "the selection has 1 item, but output 0 names item 1"
+  for source in [-1, Int.min_value(), Int.max_value()] {
+    expect edit_playlist("X a", "p[] a[{source}]") fails TraceFailure {
+      group: Group { keys: [], places: [1] },
+      reason: :bad_source(output: 1, source: source),
+    }
+  }
+}
+
+data Row { name: Text, amount: Int }
+
+const report: List<Row> = [
+  Row { name: "ann", amount: 10 },
+  Row { name: "bo", amount: 5 },
+  Row { name: "ann", amount: 3 },
+  Row { name: "bo", amount: 7 },
+  Row { name: "ann", amount: 20 },
+]
+
+fn by_customer() -> Selection<Row> { weave.select(report).group_by(row => row.name) }
+
+// A heading has no amount.
+fn lines(traced: Traced<Row>) -> List<Text> {
+  traced.items.map(row => if row.amount == 0 { row.name } else { "{row.name} {row.amount}" })
+}
+
+fn themselves<T: Copy>(part: [T]) -> List<Output<T>> {
+  List.filled_by(part.size, at => Output { item: part[at], sources: [at] })
+}
+
+fn total(name: Str, rows: [Row]) -> Output<Row> {
+  Output {
+    item: Row { name, amount: rows.sum(row => row.amount) },
+    sources: List.filled_by(rows.size, at => at),
+  }
+}
+
+test "a merged row goes in the place of the first row that it names" {
+  backward = by_customer().apply_traced(rows => {
+    sum = total(rows[0].name, rows)
+    [Output { ..sum, sources: sum.sources.reversed() }]
+  })
+
+  expect lines(backward) == ["bo 12", "ann 33"]
+  expect backward.sources == [[3, 1], [4, 2, 0]]
+
+  forward = by_customer().apply_traced(rows => [total(rows[0].name, rows)])
+  expect lines(forward) == ["ann 33", "bo 12"]
+}
+
+test "a heading goes before a group's first row, and a total after its last" {
+  traced = by_customer().apply_traced(rows => {
+    heading = Output { item: Row { name: "{rows[0].name} heading", amount: 0 }, sources: [] }
+    [heading] + themselves(rows) + [total("{rows[0].name} total", rows)]
+  })
+
+  expect lines(traced) == [
+    "ann heading", "ann 10", "bo heading", "bo 5", "ann 3", "bo 7", "bo total 12", "ann 20",
+    "ann total 33",
+  ]
+
+  expect traced.sources == [[], [0], [], [1], [2], [3], [1, 3], [4], [0, 2, 4]]
+}
+
+fn first_and_third(rows: [Row]) -> List<Output<Row>> {
+  [Output { item: rows[0], sources: [0] }, Output { item: rows[0], sources: [2] }]
+}
+
+test "a source is checked against its own group" {
+  failure = TraceFailure {
+    group: Group { keys: ["bo"], places: [1, 3] },
+    reason: :bad_source(output: 1, source: 2),
+  }
+
+  expect by_customer().apply_traced(first_and_third) fails failure
+  expect "{failure}" == `group "bo" has 2 items, but output 1 names item 2`
+}
+
+test "sources are numbered within a narrowed group" {
+  traced = by_customer().range(1).apply_traced(rows => themselves(rows)[1..])
+  expect lines(traced) == ["ann 10", "bo 5", "ann 20"]
+  expect traced.sources == [[0], [1], [4]]
+}
+
+test "a traced function isn't run when nothing is selected" {
+  traced = weave.select([1, 3]).matching(n => n > 5).apply_traced(_ => fail Stopped {})
+  expect traced.items == [1, 3]
+  expect traced.sources == [[0], [1]]
+  expect weave.select(List<Int>()).apply_traced(_ => fail Stopped {}).items == []
+}
+
+test "a traced function's own failure passes through" {
+  expect by_customer().apply_traced(_ => fail Stopped {}) fails Stopped {}
+}

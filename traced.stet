@@ -1,0 +1,100 @@
+// The traced call, whose function says which items each of its outputs came from.
+part of weave
+
+// An output of a traced call's function. Its sources are the items that it came from, numbered from
+// 0 within the group. The first of them is its lead, which decides where it goes.
+pub data Output<T> { item: T, sources: List<Int> }
+
+// Like a Woven, but `sources[i]` also has the places in the original list of `items[i]`'s sources,
+// in the order named. An unselected item's only source is its own place.
+pub data Traced<T> {
+  items: List<T>,
+  origins: List<Origin>,
+  groups: List<Group>,
+  sources: List<List<Size>>,
+}
+
+// The first group whose outputs a traced call couldn't accept.
+pub data TraceFailure { group: Group, reason: TraceReason }
+
+// - `:bad_source(output, source)`: that output names a source that isn't one of the group's items.
+pub type TraceReason = bad_source(output: Size, source: Int)
+
+TraceFailure is Shown {
+  fn text(self) -> Text {
+    name = name_of(@group)
+    match @reason {
+      :bad_source(output, source) =>
+        "{name} has {item_count(@group)}, but output {output} names item {source}"
+    }
+  }
+}
+
+// Like apply, but transform names the sources of each output, and their leads decide which of the
+// group's places they go in. The first failure ends the call.
+pub fn Selection.apply_traced<T: Copy, E>(
+  self,
+  // It may call this itself.
+  transform: fn(take List<T>) -> List<Output<T>> fails E | TraceFailure,
+) -> Traced<T> fails TraceFailure | E {
+  var outputs = List<List<Output<T>>>(), fits = List<Fit>()
+  for done, group in @groups {
+    // These don't depend on the function, and prove the guards below for any that's passed.
+    invariant outputs.size == done and fits.size == done
+    invariant every number in 0..done {
+      fits[number].count == outputs[number].size and fits[number].suits(@groups[number])
+    }
+
+    invariant every number in 0..done { name_real_items(outputs[number], @groups[number]) }
+
+    answer = transform(group.places.map(place => @items[place]))
+    fits.push(Fit { count: answer.size, sharing: :by_leads(place_answer(group, answer)) })
+    outputs.push(answer)
+  }
+
+  origins = lay_out(@items.size, @groups, fits)
+  items = origins.map(origin => match origin {
+    :kept(place) => @items[place]
+    :made(_, group, output) => outputs[group][output].item
+  })
+
+  sources: List<List<Size>> = origins.map(origin => match origin {
+    :kept(place) => [place]
+    :made(_, group, output) =>
+      outputs[group][output].sources.map(source => @groups[group].places[source])
+  })
+
+  Traced { items, origins, groups: @groups, sources }
+}
+
+// Shares a group's outputs among its places.
+fn place_answer<T>(group: Group, outputs: [Output<T>]) -> Placement fails TraceFailure {
+  claim if succeeds {
+    result.output_count == outputs.size and result.place_count == group.places.size
+  }
+
+  claim if succeeds { name_real_items(outputs, group) }
+
+  if first_bad_source(group, outputs) is some(reason) { fail TraceFailure { group, reason } }
+  place_outputs(leads_of(outputs), group.places.size)
+}
+
+fn first_bad_source<T>(group: Group, outputs: [Output<T>]) -> TraceReason? {
+  claim (result is none) == name_real_items(outputs, group)
+
+  for number, output in outputs {
+    for source in output.sources {
+      if not (0 <= source < group.places.size) { return :bad_source(number, source) }
+    }
+  }
+
+  none
+}
+
+inline fn leads_of<T>(outputs: [Output<T>]) -> List<Int?> {
+  outputs.map(output => output.sources.first())
+}
+
+inline fn name_real_items<T>(outputs: [Output<T>], group: Group) -> Bool {
+  outputs.all(output => output.sources.all(source => 0 <= source < group.places.size))
+}

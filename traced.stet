@@ -18,7 +18,12 @@ pub data Traced<T> {
 pub data TraceFailure { group: Group, reason: TraceReason }
 
 // - `:bad_source(output, source)`: that output names a source that isn't one of the group's items.
-pub type TraceReason = bad_source(output: Size, source: Int)
+// - `:would_close(place)`: that place in the original list would get no output, and may not close.
+// - `:would_grow(place)`: it would get several, and may not grow.
+pub type TraceReason =
+  | bad_source(output: Size, source: Int)
+  | would_close(place: Size)
+  | would_grow(place: Size)
 
 TraceFailure is Shown {
   fn text(self) -> Text {
@@ -26,16 +31,21 @@ TraceFailure is Shown {
     match @reason {
       :bad_source(output, source) =>
         "{name} has {item_count(@group)}, but output {output} names item {source}"
+      :would_close(place) => "{name} would close place {place}"
+      :would_grow(place) => "{name} would grow place {place}"
     }
   }
 }
 
 // Like apply, but transform names the sources of each output, and their leads decide which of the
-// group's places they go in. The first failure ends the call.
+// group's places they go in. Unless `may_close` or `may_grow` allows otherwise, each place has to
+// get just one output. The first failure ends the call.
 pub fn Selection.apply_traced<T: Copy, E>(
   self,
   // It may call this itself.
   transform: fn(take List<T>) -> List<Output<T>> fails E | TraceFailure,
+  may_close: Bool = false,
+  may_grow: Bool = false,
 ) -> Traced<T> fails TraceFailure | E {
   var outputs = List<List<Output<T>>>(), fits = List<Fit>()
   for done, group in @groups {
@@ -48,7 +58,8 @@ pub fn Selection.apply_traced<T: Copy, E>(
     invariant every number in 0..done { name_real_items(outputs[number], @groups[number]) }
 
     answer = transform(group.places.map(place => @items[place]))
-    fits.push(Fit { count: answer.size, sharing: :by_leads(place_answer(group, answer)) })
+    placed = place_answer(group, answer, may_close, may_grow)
+    fits.push(Fit { count: answer.size, sharing: :by_leads(placed) })
     outputs.push(answer)
   }
 
@@ -67,8 +78,9 @@ pub fn Selection.apply_traced<T: Copy, E>(
   Traced { items, origins, groups: @groups, sources }
 }
 
-// Shares a group's outputs among its places.
-fn place_answer<T>(group: Group, outputs: [Output<T>]) -> Placement fails TraceFailure {
+// Shares a group's outputs among its places, unless it has a reason not to.
+fn place_answer<T>(group: Group, outputs: [Output<T>], may_close: Bool, may_grow: Bool) -> Placement
+    fails TraceFailure {
   claim if succeeds {
     result.output_count == outputs.size and result.place_count == group.places.size
   }
@@ -76,7 +88,14 @@ fn place_answer<T>(group: Group, outputs: [Output<T>]) -> Placement fails TraceF
   claim if succeeds { name_real_items(outputs, group) }
 
   if first_bad_source(group, outputs) is some(reason) { fail TraceFailure { group, reason } }
-  place_outputs(leads_of(outputs), group.places.size)
+  placed = place_outputs(leads_of(outputs), group.places.size)
+  for rank, place in group.places {
+    count = placed.bounds[rank + 1] - placed.bounds[rank]
+    if count == 0 and not may_close { fail TraceFailure { group, reason: :would_close(place) } }
+    if count > 1 and not may_grow { fail TraceFailure { group, reason: :would_grow(place) } }
+  }
+
+  placed
 }
 
 fn first_bad_source<T>(group: Group, outputs: [Output<T>]) -> TraceReason? {

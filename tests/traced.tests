@@ -15,20 +15,24 @@ fn parse_outputs(answer: Str) -> List<Output<Text>> {
 }
 
 // Gives this answer for a playlist's small letters.
-fn edit_playlist(playlist: Str, answer: Str) -> Traced<Text> {
+fn edit_playlist(
+  playlist: Str,
+  answer: Str,
+  may_close: Bool = true,
+  may_grow: Bool = true,
+) -> Traced<Text> {
   songs: List<Text> = playlist.words().map(word => word)
   small = weave.select(songs).matching(song => song == song.lower_ascii())
-  small.apply_traced(_ => parse_outputs(answer))
+  small.apply_traced(_ => parse_outputs(answer), may_close, may_grow)
 }
 
 // The new playlist, or the failure's message.
-fn edited(playlist: Str, answer: Str) -> Text {
-  traced = edit_playlist(playlist, answer) catch failure { return "{failure}" }
+fn edited(playlist: Str, answer: Str, may_close: Bool = true, may_grow: Bool = true) -> Text {
+  traced = edit_playlist(playlist, answer, may_close, may_grow) catch failure { return "{failure}" }
   traced.items.join(" ")
 }
 
 test edited {
-  "a a X b Y c", "a[0] a[1] c[3]"       => "a a X Y c"
   "a X b Y c", "p[] b[1] h[2] c[2] q[]" => "X p b Y h c q"
   "a X b Y c", "p[] q[]"                => "p q X Y"
   "a X b Y c", ""                       => "X Y"
@@ -36,8 +40,12 @@ test edited {
   "a X b Y c", "a[0] b[1] a[0] c[2]"    => "a X b a Y c"
 }
 
+test "a dropped item's own place closes" {
+  expect edited("a a X b Y c", "a[0] a[1] c[3]", may_grow: false) == "a a X Y c"
+}
+
 test "a repeated item's copies share its place and its source" {
-  traced = edit_playlist("a a X b Y c", "a[0] a[1] b[2] b[2] c[3]")
+  traced = edit_playlist("a a X b Y c", "a[0] a[1] b[2] b[2] c[3]", may_close: false)
   expect traced.items.join(" ") == "a a X b b Y c"
   expect traced.origins[3] == :made(place: 3, group: 0, output: 2)
   expect traced.origins[4] == :made(place: 3, group: 0, output: 3)
@@ -74,6 +82,40 @@ test "a bad source fails the call, which names the first one of the first such o
   }
 }
 
+test "closing and growing are allowed separately, even if the length is unchanged" {
+  playlist = "a X b Y c"
+  answer = "a[0] a[0] c[2]"
+  expect edited(playlist, answer, false, false) == "the selection would grow place 0"
+  expect edited(playlist, answer, may_grow: false) == "the selection would grow place 0"
+  expect edited(playlist, answer, may_close: false) == "the selection would close place 2"
+  expect edited(playlist, answer) == "a a X Y c"
+}
+
+test "a refusal names the earliest offending place, whether it closes or grows" {
+  expect edited("X a b c", "c[2] c[2]", false, false) == "the selection would close place 1"
+  expect edited("X a b c", "b[1] b[1] a[0] a[0]", false, false)
+    == "the selection would grow place 1"
+}
+
+test "by default no place may close or grow" {
+  songs: List<Text> = ["X", "a"]
+  last = weave.select(songs).range(1)
+  group = Group { keys: [], places: [1] }
+  expect last.apply_traced(_ => []) fails TraceFailure { group, reason: :would_close(place: 1) }
+  expect last.apply_traced(_ => parse_outputs("a[0] a[0]")) fails TraceFailure {
+    group,
+    reason: :would_grow(place: 1),
+  }
+
+  // This place isn't open, but it gets one output, so it neither closes nor grows.
+  expect last.apply_traced(_ => parse_outputs("p[]")).items == ["X", "p"]
+}
+
+test "a bad source comes before a refusal" {
+  expect edited("a X b", "a[0] a[0] b[0,2]", each(false, true), each(false, true))
+    == "the selection has 2 items, but output 2 names item 2"
+}
+
 data Row { name: Text, amount: Int }
 
 const report: List<Row> = [
@@ -106,12 +148,12 @@ test "a merged row goes in the place of the first row that it names" {
   backward = by_customer().apply_traced(rows => {
     sum = total(rows[0].name, rows)
     [Output { ..sum, sources: sum.sources.reversed() }]
-  })
+  }, may_close: true)
 
   expect lines(backward) == ["bo 12", "ann 33"]
   expect backward.sources == [[3, 1], [4, 2, 0]]
 
-  forward = by_customer().apply_traced(rows => [total(rows[0].name, rows)])
+  forward = by_customer().apply_traced(rows => [total(rows[0].name, rows)], may_close: true)
   expect lines(forward) == ["ann 33", "bo 12"]
 }
 
@@ -119,7 +161,7 @@ test "a heading goes before a group's first row, and a total after its last" {
   traced = by_customer().apply_traced(rows => {
     heading = Output { item: Row { name: "{rows[0].name} heading", amount: 0 }, sources: [] }
     [heading] + themselves(rows) + [total("{rows[0].name} total", rows)]
-  })
+  }, may_grow: true)
 
   expect lines(traced) == [
     "ann heading", "ann 10", "bo heading", "bo 5", "ann 3", "bo 7", "bo total 12", "ann 20",
@@ -139,12 +181,28 @@ test "a source is checked against its own group" {
     reason: :bad_source(output: 1, source: 2),
   }
 
-  expect by_customer().apply_traced(first_and_third) fails failure
+  expect by_customer().apply_traced(first_and_third, may_close: true) fails failure
   expect "{failure}" == `group "bo" has 2 items, but output 1 names item 2`
 }
 
+test "the first group that fails ends a traced call" {
+  failure = TraceFailure {
+    group: Group { keys: ["ann"], places: [0, 2, 4] },
+    reason: :would_close(place: 2),
+  }
+
+  var call_count = 0
+  expect by_customer().apply_traced(rows => {
+    call_count += 1
+    first_and_third(rows)
+  }) fails failure
+
+  expect call_count == 1
+  expect "{failure}" == `group "ann" would close place 2`
+}
+
 test "sources are numbered within a narrowed group" {
-  traced = by_customer().range(1).apply_traced(rows => themselves(rows)[1..])
+  traced = by_customer().range(1).apply_traced(rows => themselves(rows)[1..], may_close: true)
   expect lines(traced) == ["ann 10", "bo 5", "ann 20"]
   expect traced.sources == [[0], [1], [4]]
 }
@@ -158,4 +216,32 @@ test "a traced function isn't run when nothing is selected" {
 
 test "a traced function's own failure passes through" {
   expect by_customer().apply_traced(_ => fail Stopped {}) fails Stopped {}
+}
+
+// Fails in one of three ways, or else changes nothing.
+fn with_inner_calls(rows: [Row], way: Int) -> List<Row> {
+  rest = weave.select(rows).range(1)
+  match way {
+    0 => rest.apply_traced(_ => []).items
+    1 => rest.apply(_ => []).items
+    2 => fail Stopped {}
+    else => rest.apply_traced(part => themselves(part)).items
+  }
+}
+
+fn nested(way: Int, is_traced: Bool) -> List<Row> {
+  if not is_traced {
+    return by_customer().apply(rows => with_inner_calls(rows, way)).items
+  }
+
+  by_customer().apply_traced(rows => themselves(with_inner_calls(rows, way))).items
+}
+
+test "either call's function may make either call, whose failure passes through" {
+  is_traced = each(false, true)
+  group = Group { keys: [], places: [1, 2] }
+  expect nested(0, is_traced) fails TraceFailure { group, reason: :would_close(place: 1) }
+  expect nested(1, is_traced) fails LengthMismatch { group, returned: 0 }
+  expect nested(2, is_traced) fails Stopped {}
+  expect nested(3, is_traced) == report
 }

@@ -1,5 +1,5 @@
 // What a strict call prints when it fails.
-import weave { LengthMismatch, Selection }
+import weave { Group, LengthMismatch, Selection, TraceFailure }
 
 // How a strict call fails if its function keeps just the first few items of each group.
 fn refusal<T: Copy>(selection: Selection<T>, kept: Size = 0) -> LengthMismatch {
@@ -92,6 +92,14 @@ fn expect_readable(keys: List<Text>) {
   message = message_for(keys)
   expect keys_in(message) == keys
   expect message.bytes.all(byte => byte >= ' ')  // So it has no line feed, return or form feed.
+
+  // A traced call's failures name the group in the same way.
+  name = message.cut_last_text(" has ").0
+  group = Group { keys, places: [0] }
+  expect "{TraceFailure { group, reason: :would_close(0) }}" == "{name} would close place 0"
+  expect "{TraceFailure { group, reason: :would_grow(0) }}" == "{name} would grow place 0"
+  expect "{TraceFailure { group, reason: :bad_source(2, -1) }}"
+    == "{name} has 1 item, but output 2 names item -1"
 }
 
 test "the message is one line, and any keys can be read back from it" (keys: List<Text>) {

@@ -3,16 +3,16 @@ import random
 import weave { Group, LengthMismatch, Origin, Policy }
 
 // With so few values, tests match often and keys collide.
-type Small = Int where 0 <= it <= 7
+pub type Small = Int where 0 <= it <= 7
 
-type Step =
+pub type Step =
   | at_least(Small)
   | range(start: Small, count: Small)
   | by_remainder(Small)
   | kept_by_chance
   | by_chance(Small)
 
-type Steps = List<Step> where it.size <= 4
+pub type Steps = List<Step> where it.size <= 4
 
 type Change =
   | unchanged
@@ -26,11 +26,11 @@ type Change =
   | resized_by_chance
   | stopped_by_chance
 
-data Stopped { part: List<Int> }
+pub data Stopped { part: List<Int> }
 
 // The state of a user's closures. The package and the model each get their own, so they only agree
 // if they make the same calls in the same order.
-data Caller { generator: random.Rng, asked: List<Int> = [], given: List<List<Int>> = [] }
+pub data Caller { generator: random.Rng, asked: List<Int> = [], given: List<List<Int>> = [] }
 
 fn Caller.roll(edit self, item: Int, sides: Int) -> Int {
   @asked.push(item)
@@ -58,7 +58,7 @@ fn Caller.changed(edit self, part: [Int], change: Change) -> List<Int> {
   }
 }
 
-fn selected(items: [Int], steps: [Step], edit caller: Caller) -> weave.Selection<Int> {
+pub fn selected(items: [Int], steps: [Step], edit caller: Caller) -> weave.Selection<Int> {
   from items
 
   var selection = weave.select(items)

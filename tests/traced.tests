@@ -245,3 +245,23 @@ test "either call's function may make either call, whose failure passes through"
   expect nested(2, is_traced) fails Stopped {}
   expect nested(3, is_traced) == report
 }
+
+// These would run out of time if the work for a group or an output depended on the whole list.
+
+test "a traced call can have very many groups" {
+  numbers = List.filled_by(200_000, place => place)
+  pairs = weave.select(numbers).group_by(n => n / 2)
+  traced = pairs.apply_traced(part => themselves(part)[1..], may_close: true)
+  expect traced.items == numbers.filter(n => n % 2 == 1)
+}
+
+test "a traced group can have very many outputs, and an output very many sources" {
+  numbers = List.filled_by(200_000, place => place)
+  traced = weave.select(numbers).apply_traced(
+    part => themselves(part).reversed() + [Output { item: -1, sources: part }],
+    may_grow: true,
+  )
+
+  expect traced.items == numbers.reversed() + [-1]
+  expect traced.sources[numbers.size] == numbers
+}

@@ -6,29 +6,11 @@ import ./policy { Policy, outputs_before, rank_for }
 
 pub type Origin = kept(place: Size) | made(place: Size, group: Size, output: Size)
 
-// How many items the function returned for a group, and how they're shared among its places.
-pub data Fit { count: Size, sharing: Sharing }
+// How many items the function returned for a group, and the policy that shares them out.
+pub data Fit { count: Size, policy: Policy }
 
-pub type Sharing = by_policy(Policy) | by_leads(Placement)
-
-// Whether this many items can be shared among the group's places in this way.
-pub fn Fit.suits(self, group: Group) -> Bool {
-  match @sharing {
-    :by_policy(chosen) => chosen != :refuse or @count == group.places.size
-    :by_leads(placed) => placed.place_count == group.places.size and placed.output_count == @count
-  }
-}
-
-// How many of the items go in the group's places before number rank.
-fn Fit.count_before(self, group: Group, rank: Size) -> Size {
-  require @suits(group) and group.places.size > 0 and rank <= group.places.size
-  claim result <= @count
-
-  match @sharing {
-    :by_policy(chosen) => outputs_before(chosen, group.places.size, @count, rank)
-    :by_leads(placed) => placed.bounds[rank]
-  }
-}
+// Whether the policy accepts this many items for the group.
+pub fn Fit.suits(self, group: Group) -> Bool { @policy != :refuse or @count == group.places.size }
 
 // The part of a group's output that goes in one of its places.
 data Share { group: Size, start: Size, end: Size }
@@ -43,7 +25,7 @@ pub fn lay_out(size: Size, groups: [Group], fits: [Fit]) -> List<Origin> {
   // have to prove it for its own closures, and couldn't for one that keeps state.
   claim if are_sound(groups, size) { is_layout(result, size, groups, fits) }
 
-  in_place_order(share_out(size, groups, fits), fits)
+  in_place_order(share_out(size, groups, fits))
 }
 
 // Returns the share of each place, or none if it isn't selected.
@@ -66,8 +48,8 @@ fn share_out(size: Size, groups: [Group], fits: [Fit]) -> List<Share?> {
 
       shares[place] = Share {
         group: number,
-        start: fit.count_before(group, rank),
-        end: fit.count_before(group, rank + 1),
+        start: outputs_before(fit.policy, group.places.size, fit.count, rank),
+        end: outputs_before(fit.policy, group.places.size, fit.count, rank + 1),
       }
     }
   }
@@ -75,10 +57,35 @@ fn share_out(size: Size, groups: [Group], fits: [Fit]) -> List<Share?> {
   shares
 }
 
+// Like lay_out, for a traced call. A Fit that could hold a placement would serve for both, but it
+// slows apply down by a fifth when the groups are small.
+pub fn lay_out_by_leads(size: Size, groups: [Group], placements: [Placement]) -> List<Origin> {
+  require placements.size == groups.size and lie_below(groups, size)
+  require every number in 0..groups.size { placements[number].suits(groups[number]) }
+  claim result.all(origin => is_in_placed_range(origin, size, placements))
+
+  in_place_order(share_out_by_leads(size, groups, placements))
+}
+
+fn share_out_by_leads(size: Size, groups: [Group], placements: [Placement]) -> List<Share?> {
+  require placements.size == groups.size and lie_below(groups, size)
+  require every number in 0..groups.size { placements[number].suits(groups[number]) }
+  claim result.size == size and result.all(entry => has_placed_outputs(entry, placements))
+
+  var shares = List<Share?>.filled(size, none)
+  for number, group in groups {
+    bounds = placements[number].bounds
+    for rank, place in group.places {
+      shares[place] = Share { group: number, start: bounds[rank], end: bounds[rank + 1] }
+    }
+  }
+
+  shares
+}
+
 // Lists what goes in each place in turn.
-fn in_place_order(shares: [Share?], fits: [Fit]) -> List<Origin> {
-  require shares.all(entry => has_real_outputs(entry, fits))
-  claim result.all(origin => is_in_range(origin, shares.size, fits))
+fn in_place_order(shares: [Share?]) -> List<Origin> {
+  claim result.all(origin => is_listed(origin, shares))
   claim every origin: Origin { result.has(origin) == is_listed(origin, shares) }
   claim is_in_order(result)
 
@@ -119,13 +126,25 @@ fn is_in_range(origin: Origin, size: Size, fits: [Fit]) -> Bool {
   }
 }
 
+fn has_placed_outputs(entry: Share?, placements: [Placement]) -> Bool {
+  share = entry else return true
+  share.group < placements.size and share.end <= placements[share.group].leads.size
+}
+
+fn is_in_placed_range(origin: Origin, size: Size, placements: [Placement]) -> Bool {
+  match origin {
+    :kept(place) => place < size
+    :made(_, group, output) => group < placements.size and output < placements[group].leads.size
+  }
+}
+
 // The one right layout: it has just the origins that belong, and has them in order.
 pub spec fn is_layout(origins: [Origin], size: Int, groups: [Group], fits: [Fit]) -> Bool {
   (every origin: Origin { origins.has(origin) == belongs(origin, size, groups, fits) })
     and is_in_order(origins)
 }
 
-// An unselected item belongs in its own place, and an output in the place that its fit gives it.
+// An unselected item belongs in its own place, and an output in the place that the policy gives it.
 pub spec fn belongs(origin: Origin, size: Int, groups: [Group], fits: [Fit]) -> Bool {
   match origin {
     :kept(place) => place < size and not is_selected(groups, place)
@@ -133,16 +152,9 @@ pub spec fn belongs(origin: Origin, size: Int, groups: [Group], fits: [Fit]) -> 
       if group >= groups.size or group >= fits.size { return false }
       places = groups[group].places
       fit = fits[group]
-      output < fit.count and places.get(fit.rank_of(places.size, output)) == place
+      output < fit.count
+        and places.get(rank_for(fit.policy, places.size, fit.count, output)) == place
     }
-  }
-}
-
-// The rank of the place that gets item number `output`.
-pub spec fn Fit.rank_of(self, place_count: Int, output: Int) -> Int {
-  match @sharing {
-    :by_policy(chosen) => rank_for(chosen, place_count, @count, output)
-    :by_leads(placed) => placed.rank_of(output)
   }
 }
 
@@ -185,11 +197,12 @@ spec fn is_share(entry: Share?, number: Int, group: Group, fit: Fit, rank: Int) 
     and share.group == number
     and share.end <= fit.count
     and every output in 0..fit.count {
-      (share.start <= output < share.end) == (fit.rank_of(group.places.size, output) == rank)
+      (share.start <= output < share.end)
+        == (rank_for(fit.policy, group.places.size, fit.count, output) == rank)
     }
 }
 
-spec fn is_listed(origin: Origin, shares: [Share?]) -> Bool {
+fn is_listed(origin: Origin, shares: [Share?]) -> Bool {
   match origin {
     :kept(place) => place < shares.size and shares[place] is none
     :made(place, group, output) => place < shares.size

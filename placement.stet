@@ -1,17 +1,18 @@
 // Decides how a group's outputs are shared among its places in a traced call. That depends on their
 // leads alone. A lead is the rank of an output's first source, or none if it has no sources.
+import ./grouping { Group }
 
 // The place with a given rank gets the outputs from `bounds[rank]` up to `bounds[rank + 1]`.
-pub type Placement {
-  pub readonly place_count: Size,
-  pub readonly output_count: Size,
-  pub readonly bounds: List<Size>,
-} where bounds.size == place_count + 1 and bounds.all(bound => bound <= output_count)
+pub type Placement { pub readonly leads: List<Int?>, pub readonly bounds: List<Size> }
+  where bounds.all(bound => bound <= leads.size)
+
+pub fn Placement.suits(self, group: Group) -> Bool { @bounds.size == group.places.size + 1 }
 
 // An output whose lead is new starts a run, which lasts until the next such output. The runs go in
 // the open places, in order.
-pub fn place_outputs(leads: [Int?], place_count: Size) -> Placement {
+pub fn place_outputs(take leads: List<Int?>, place_count: Size) -> Placement {
   require are_ranks(leads, place_count)
+  claim result.leads.size == old leads.size and result.bounds.size == place_count + 1
 
   var is_open = List.filled(place_count, false), run_starts = List<Size>()
   for output, lead in leads {
@@ -27,7 +28,7 @@ pub fn place_outputs(leads: [Int?], place_count: Size) -> Placement {
     bounds.push(outputs_in_runs(run_starts, placed_runs, leads.size))
   }
 
-  Placement { place_count, output_count: leads.size, bounds }
+  Placement { leads, bounds }
 }
 
 // How many outputs have a place once the first few runs do. The outputs that come before any run go
@@ -39,9 +40,4 @@ fn outputs_in_runs(run_starts: [Size], placed_runs: Size, output_count: Size) ->
 
 pub inline fn are_ranks(leads: [Int?], place_count: Size) -> Bool {
   leads.all(lead => lead is not some(rank) or 0 <= rank < place_count)
-}
-
-// The rank of the place that gets this output, or -1.
-pub spec fn Placement.rank_of(self, output: Int) -> Int {
-  (@bounds.find_where(bound => bound > output) else 0) - 1
 }

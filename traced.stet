@@ -47,23 +47,23 @@ pub fn Selection.apply_traced<T: Copy, E>(
   may_close: Bool = false,
   may_grow: Bool = false,
 ) -> Traced<T> fails TraceFailure | E {
-  var outputs = List<List<Output<T>>>(), fits = List<Fit>()
+  var outputs = List<List<Output<T>>>(), placements = List<Placement>()
   for done, group in @groups {
     // These don't depend on the function, and prove the guards below for any that's passed.
-    invariant outputs.size == done and fits.size == done
+    invariant outputs.size == done and placements.size == done
     invariant every number in 0..done {
-      fits[number].count == outputs[number].size and fits[number].suits(@groups[number])
+      placements[number].leads.size == outputs[number].size
+        and placements[number].suits(@groups[number])
     }
 
     invariant every number in 0..done { name_real_items(outputs[number], @groups[number]) }
 
     answer = transform(group.places.map(place => @items[place]))
-    placed = place_answer(group, answer, may_close, may_grow)
-    fits.push(Fit { count: answer.size, sharing: :by_leads(placed) })
+    placements.push(place_answer(group, answer, may_close, may_grow))
     outputs.push(answer)
   }
 
-  origins = lay_out(@items.size, @groups, fits)
+  origins = lay_out_by_leads(@items.size, @groups, placements)
   items = origins.map(origin => match origin {
     :kept(place) => @items[place]
     :made(_, group, output) => outputs[group][output].item
@@ -81,10 +81,7 @@ pub fn Selection.apply_traced<T: Copy, E>(
 // Shares a group's outputs among its places, unless it has a reason not to.
 fn place_answer<T>(group: Group, outputs: [Output<T>], may_close: Bool, may_grow: Bool) -> Placement
     fails TraceFailure {
-  claim if succeeds {
-    result.output_count == outputs.size and result.place_count == group.places.size
-  }
-
+  claim if succeeds { result.leads.size == outputs.size and result.suits(group) }
   claim if succeeds { name_real_items(outputs, group) }
 
   if first_bad_source(group, outputs) is some(reason) { fail TraceFailure { group, reason } }

@@ -12,7 +12,7 @@ import ./grouping {
   add_group, add_one_key, are_sound, is_selected, is_split_by_key, keep_keys, keep_order,
   follow_first_items, lie_below, narrows,
 }
-import ./layout { Fit, is_layout, lay_out }
+import ./layout { Fit, is_layout, lay_out, lay_out_by_leads }
 import ./placement { Placement, place_outputs }
 import ./policy
 
@@ -261,7 +261,7 @@ pub fn Selection.apply<T: Copy, E>(
       fail LengthMismatch { group, returned: output.size }
     }
 
-    fits.push(Fit { count: output.size, sharing: :by_policy(chosen) })
+    fits.push(Fit { count: output.size, policy: chosen })
     outputs.push(output)
   }
 
@@ -303,7 +303,7 @@ internal spec fn are_accepted<T: Exact>(
 }
 
 internal spec fn fit_for(group: Group, count: Size, close: Policy, grow: Policy) -> Fit {
-  Fit { count, sharing: :by_policy(if count < group.places.size { close } else { grow }) }
+  Fit { count, policy: if count < group.places.size { close } else { grow } }
 }
 
 spec fn is_refused(group: Group, count: Int, close: Policy, grow: Policy) -> Bool {

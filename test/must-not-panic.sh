@@ -58,6 +58,16 @@ fn reverse_alternate(numbers: [Int]) -> List<Int> {
   teams.apply(part => if part.size > 5 { fail TooLong {} } else { part.reversed() }).items
 }
 
+// The traced function keeps state, may fail, and may name any source.
+fn picked(songs: [Song], take picks: List<Int>) -> Text {
+  traced = weave.select(songs).group_by(song => song.artist).apply_traced(part => {
+    source = picks.pop() else fail TooLong {}
+    part.first_items(1).map(song => weave.Output { item: song, sources: [source] })
+  }, may_close: true) catch weave.TraceFailure(failure) { return "{failure}" }
+
+  "{traced.sources}"
+}
+
 fn main() {
   songs = [
     Song { title: "Waterloo", artist: "ABBA" },
@@ -69,6 +79,8 @@ fn main() {
   Console.print("{shuffle_unplayed(songs).map(song => song.is_played)}")
   Console.print("{places_left(songs)}")
   Console.print("{reverse_alternate([0, 1, 2, 3, 4, 5, 6, 7])}")
+  Console.print(picked(songs, [0, 1]))
+  Console.print(picked(songs, [-1, 1]))
   _ = weave.select(songs).group_by(song => song.artist).apply(_ => []) catch mismatch {
     Console.print("{mismatch}")
     return
@@ -88,5 +100,7 @@ diff - printed.txt <<'END'
 [false, true, false]
 [1, 0]
 [4, 1, 6, 3, 0, 5, 2, 7]
+[[1], [2]]
+group "Dolly Parton" has 1 item, but output 0 names item -1
 group "ABBA" has 2 items, but the function returned 0
 END

@@ -1,7 +1,7 @@
 // Works out where everything goes in the result. That depends on lengths and leads alone, so it
 // sees no items.
 import ./grouping { Group, are_sound, is_selected, lie_below }
-import ./placement { Placement }
+import ./placement { Placement, rank_by_leads }
 import ./policy { Policy, outputs_before, rank_for }
 
 pub type Origin = kept(place: Size) | made(place: Size, group: Size, output: Size)
@@ -63,6 +63,9 @@ pub fn lay_out_by_leads(size: Size, groups: [Group], placements: [Placement]) ->
   require placements.size == groups.size and lie_below(groups, size)
   require every number in 0..groups.size { placements[number].suits(groups[number]) }
   claim result.all(origin => is_in_placed_range(origin, size, placements))
+  claim if are_sound(groups, size) {
+    is_layout_by_leads(result, size, groups, placements.map(placed => placed.leads))
+  }
 
   in_place_order(share_out_by_leads(size, groups, placements))
 }
@@ -71,11 +74,19 @@ fn share_out_by_leads(size: Size, groups: [Group], placements: [Placement]) -> L
   require placements.size == groups.size and lie_below(groups, size)
   require every number in 0..groups.size { placements[number].suits(groups[number]) }
   claim result.size == size and result.all(entry => has_placed_outputs(entry, placements))
+  claim only_selected_have_shares(result, groups)
+  claim if are_sound(groups, size) { are_placed(result, groups, placements, groups.size) }
 
   var shares = List<Share?>.filled(size, none)
   for number, group in groups {
     bounds = placements[number].bounds
     for rank, place in group.places {
+      invariant if are_sound(groups, size) {
+        are_placed(shares, groups, placements, number) and every done in 0..rank {
+          is_placed_share(shares[group.places[done]], number, group, placements[number].leads, done)
+        }
+      }
+
       shares[place] = Share { group: number, start: bounds[rank], end: bounds[rank + 1] }
     }
   }
@@ -158,6 +169,31 @@ pub spec fn belongs(origin: Origin, size: Int, groups: [Group], fits: [Fit]) -> 
   }
 }
 
+// The same two rules for a traced call, given the leads of each group's outputs.
+
+pub spec fn is_layout_by_leads(
+  origins: [Origin],
+  size: Int,
+  groups: [Group],
+  leads: [[Int?]],
+) -> Bool {
+  (every origin: Origin {
+    origins.has(origin) == belongs_by_leads(origin, size, groups, leads)
+  }) and is_in_order(origins)
+}
+
+pub spec fn belongs_by_leads(origin: Origin, size: Int, groups: [Group], leads: [[Int?]]) -> Bool {
+  match origin {
+    :kept(place) => place < size and not is_selected(groups, place)
+    :made(place, group, output) => {
+      if group >= groups.size or group >= leads.size { return false }
+      places = groups[group].places
+      output < leads[group].size
+        and places.get(rank_by_leads(leads[group], places.size, output)) == place
+    }
+  }
+}
+
 // The order is strict, so no origin is there twice.
 pub spec fn is_in_order(origins: [Origin]) -> Bool {
   every later in 0..origins.size {
@@ -199,6 +235,30 @@ spec fn is_share(entry: Share?, number: Int, group: Group, fit: Fit, rank: Int) 
     and every output in 0..fit.count {
       (share.start <= output < share.end)
         == (rank_for(fit.policy, group.places.size, fit.count, output) == rank)
+    }
+}
+
+spec fn are_placed(shares: [Share?], groups: [Group], placements: [Placement], count: Int) -> Bool {
+  every number in 0..count {
+    every rank, place in groups[number].places {
+      is_placed_share(shares[place], number, groups[number], placements[number].leads, rank)
+    }
+  }
+}
+
+spec fn is_placed_share(
+  entry: Share?,
+  number: Int,
+  group: Group,
+  leads: [Int?],
+  rank: Int,
+) -> Bool {
+  entry is some(share)
+    and share.group == number
+    and share.end <= leads.size
+    and every output in 0..leads.size {
+      (share.start <= output < share.end)
+        == (rank_by_leads(leads, group.places.size, output) == rank)
     }
 }
 

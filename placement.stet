@@ -11,6 +11,20 @@ pub type Placement { pub readonly leads: List<Int?>, pub readonly bounds: List<S
 
 pub fn Placement.suits(self, group: Group) -> Bool { @bounds.size == group.places.size + 1 }
 
+// How many outputs go in the place with this rank.
+pub fn Placement.count_in(self, rank: Size) -> Int {
+  require rank + 1 < @bounds.size
+  claim (result == 0) == closes(@leads, @bounds.size - 1, rank)
+  claim (result > 1) == grows(@leads, @bounds.size - 1, rank)
+
+  start = @bounds[rank]
+  end = @bounds[rank + 1]
+  prove if end < start { rank_by_leads(@leads, @bounds.size - 1, end) < rank }
+  prove if start < end { rank_by_leads(@leads, @bounds.size - 1, start) == rank }
+  prove if start < end { rank_by_leads(@leads, @bounds.size - 1, end - 1) == rank }
+  end - start
+}
+
 // An output whose lead is new starts a run, which lasts until the next such output. The runs go in
 // the open places, in order.
 pub fn place_outputs(take leads: List<Int?>, place_count: Size) -> Placement {
@@ -59,10 +73,23 @@ pub inline fn are_ranks(leads: [Int?], place_count: Size) -> Bool {
 // the one before it. Those at the very start go in the first open place, or else in the first
 // place.
 pub spec fn rank_by_leads(leads: [Int?], place_count: Int, output: Int) -> Int {
+  opaque
+
   claim 0 <= result < max(place_count, 1)
 
   taken = with_new_leads(leads, output + 1).size
   open_ranks(leads, place_count).get(max(taken - 1, 0)) else 0
+}
+
+pub spec fn closes(leads: [Int?], place_count: Int, rank: Int) -> Bool {
+  every output in 0..leads.size { rank_by_leads(leads, place_count, output) != rank }
+}
+
+pub spec fn grows(leads: [Int?], place_count: Int, rank: Int) -> Bool {
+  any later in 0..leads.size, earlier in 0..later {
+    rank_by_leads(leads, place_count, earlier) == rank
+      and rank_by_leads(leads, place_count, later) == rank
+  }
 }
 
 // Which of the first few places are open.

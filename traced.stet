@@ -83,11 +83,18 @@ fn place_answer<T>(group: Group, outputs: [Output<T>], may_close: Bool, may_grow
     fails TraceFailure {
   claim if succeeds { result.leads.size == outputs.size and result.suits(group) }
   claim if succeeds { name_real_items(outputs, group) }
+  claim if succeeds { result.leads == first_sources(outputs) }
+  claim succeeds == is_acceptable(group, outputs, may_close, may_grow)
+  claim if fails TraceFailure(failure) {
+    failure.group == group and is_first_reason(failure.reason, group, outputs, may_close, may_grow)
+  }
 
   if first_bad_source(group, outputs) is some(reason) { fail TraceFailure { group, reason } }
   placed = place_outputs(leads_of(outputs), group.places.size)
   for rank, place in group.places {
-    count = placed.bounds[rank + 1] - placed.bounds[rank]
+    invariant are_allowed(group, outputs, may_close, may_grow, rank)
+
+    count = placed.count_in(rank)
     if count == 0 and not may_close { fail TraceFailure { group, reason: :would_close(place) } }
     if count > 1 and not may_grow { fail TraceFailure { group, reason: :would_grow(place) } }
   }
@@ -97,6 +104,9 @@ fn place_answer<T>(group: Group, outputs: [Output<T>], may_close: Bool, may_grow
 
 fn first_bad_source<T>(group: Group, outputs: [Output<T>]) -> TraceReason? {
   claim (result is none) == name_real_items(outputs, group)
+  claim if result is some(reason) {
+    reason is :bad_source(output, source) and is_first_bad_source(group, outputs, output, source)
+  }
 
   for number, output in outputs {
     for source in output.sources {
@@ -113,4 +123,81 @@ inline fn leads_of<T>(outputs: [Output<T>]) -> List<Int?> {
 
 inline fn name_real_items<T>(outputs: [Output<T>], group: Group) -> Bool {
   outputs.all(output => output.sources.all(source => 0 <= source < group.places.size))
+}
+
+// The rest of this file says what a traced call has to do, without using any of the code above.
+
+internal spec fn first_sources<T>(outputs: [Output<T>]) -> [Int?] {
+  outputs.map(output => output.sources.get(0))
+}
+
+internal spec fn is_acceptable<T>(
+  group: Group,
+  outputs: [Output<T>],
+  may_close: Bool,
+  may_grow: Bool,
+) -> Bool {
+  have_good_sources(group, outputs, outputs.size)
+    and are_allowed(group, outputs, may_close, may_grow, group.places.size)
+}
+
+// The reason is true, and no other comes before it.
+internal spec fn is_first_reason<T>(
+  reason: TraceReason,
+  group: Group,
+  outputs: [Output<T>],
+  may_close: Bool,
+  may_grow: Bool,
+) -> Bool {
+  match reason {
+    :bad_source(output, source) => is_first_bad_source(group, outputs, output, source)
+    else => have_good_sources(group, outputs, outputs.size) and any rank, place in group.places {
+      are_allowed(group, outputs, may_close, may_grow, rank)
+        and ((reason == :would_close(place)
+            and not may_close
+            and closes(first_sources(outputs), group.places.size, rank))
+          or (reason == :would_grow(place)
+            and not may_grow
+            and grows(first_sources(outputs), group.places.size, rank)))
+    }
+  }
+}
+
+spec fn is_first_bad_source<T>(
+  group: Group,
+  outputs: [Output<T>],
+  output: Int,
+  source: Int,
+) -> Bool {
+  0 <= output < outputs.size
+    and have_good_sources(group, outputs, output)
+    and not is_item(group, source)
+    and any at, named in outputs[output].sources {
+      named == source
+        and every earlier in 0..at { is_item(group, outputs[output].sources[earlier]) }
+    }
+}
+
+// The first few outputs only name the group's items.
+spec fn have_good_sources<T>(group: Group, outputs: [Output<T>], count: Int) -> Bool {
+  every output in 0..count {
+    every source in outputs[output].sources { is_item(group, source) }
+  }
+}
+
+spec fn is_item(group: Group, source: Int) -> Bool { 0 <= source < group.places.size }
+
+// None of the group's first few places closes or grows, unless it may.
+spec fn are_allowed<T>(
+  group: Group,
+  outputs: [Output<T>],
+  may_close: Bool,
+  may_grow: Bool,
+  count: Int,
+) -> Bool {
+  leads = first_sources(outputs)
+  every rank in 0..count {
+    (may_close or not closes(leads, group.places.size, rank))
+      and (may_grow or not grows(leads, group.places.size, rank))
+  }
 }

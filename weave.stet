@@ -13,7 +13,7 @@ import ./grouping {
   follow_first_items, lie_below, narrows,
 }
 import ./layout { Fit, is_layout, lay_out, lay_out_by_leads }
-import ./placement { Placement, place_outputs }
+import ./placement { Placement, closes, grows, place_outputs }
 import ./policy
 
 // Which of a group's places close or grow: :first, :last, :evenly, or :refuse to fail instead.

@@ -1,10 +1,15 @@
 // This file is only here for its proofs. The package's users can't import it.
 must not panic
 
-import ./grouping { is_selected }
-import ./layout { Origin, is_layout, place_of }
+part proofs/traced
+
+import ./grouping { Group, is_selected }
+import ./layout { Origin, is_layout, is_layout_by_leads, place_of }
 import ./policy { Policy, outputs_before }
-import ./weave { LengthMismatch, Selection, Woven, are_accepted, fit_for, is_first_refusal }
+import ./weave {
+  LengthMismatch, Output, Selection, TraceFailure, Traced, Woven, are_accepted, first_sources,
+  fit_for, is_acceptable, is_first_reason, is_first_refusal,
+}
 
 // How many items the place with this rank gets.
 pub fn share_size(policy: Policy, place_count: Size, output_count: Size, rank: Size) -> Int {

@@ -49,7 +49,7 @@ pub fn Selection.apply_traced<T: Copy, E>(
 ) -> Traced<T> fails TraceFailure | E {
   var outputs = List<List<Output<T>>>(), placements = List<Placement>()
   for done, group in @groups {
-    // These don't depend on the function, and prove the guards below for any that's passed.
+    // These three don't depend on the function, and prove the guards below for any that's passed.
     invariant outputs.size == done and placements.size == done
     invariant every number in 0..done {
       placements[number].leads.size == outputs[number].size
@@ -57,6 +57,11 @@ pub fn Selection.apply_traced<T: Copy, E>(
     }
 
     invariant every number in 0..done { name_real_items(outputs[number], @groups[number]) }
+
+    invariant every number in 0..done {
+      placements[number].leads == first_sources(outputs[number])
+        and is_acceptable(@groups[number], outputs[number], may_close, may_grow)
+    }
 
     answer = transform(group.places.map(place => @items[place]))
     placements.push(place_answer(group, answer, may_close, may_grow))

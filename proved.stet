@@ -4,7 +4,10 @@ must not panic
 part proofs/traced
 
 import ./grouping { Group, is_selected }
-import ./layout { Origin, is_layout, is_layout_by_leads, place_of }
+import ./layout { Origin, is_in_order, is_layout, is_layout_by_leads, place_of }
+import ./placement {
+  lead_below, lead_ranks_rise, rank_by_leads, rearranged_in_place, rising_leads_stay,
+}
 import ./policy { Policy, outputs_before }
 import ./weave {
   LengthMismatch, Output, Selection, TraceFailure, Traced, Woven, are_accepted, first_sources,
@@ -63,7 +66,7 @@ pub fn apply(
   close: Policy,
   grow: Policy,
 ) -> Woven<Int> {
-  claim if succeeds { does_no_harm(result, selection) }
+  claim if succeeds { does_no_harm(result.items, result.origins, selection) }
 
   woven = selection.apply(part => answers.get(part) else part, close, grow)
   prove every place in 0..selection.items.size {
@@ -148,7 +151,7 @@ pub fn apply_in_turn(
       }
   }
 
-  claim if succeeds { does_no_harm(result, selection) }
+  claim if succeeds { does_no_harm(result.items, result.origins, selection) }
 
   // The first refusal or failure is the one that's reported, and the function isn't run after it.
   claim if fails LengthMismatch(mismatch) {
@@ -171,15 +174,15 @@ pub fn apply_in_turn(
   woven
 }
 
-spec fn does_no_harm(woven: Woven<Int>, selection: Selection<Int>) -> Bool {
+spec fn does_no_harm(items: [Int], origins: [Origin], selection: Selection<Int>) -> Bool {
   // No unselected item is lost or changed.
   loses_nothing = every place, item in selection.items {
     is_selected(selection.groups, place)
-      or any at, origin in woven.origins { origin == :kept(place) and woven.items[at] == item }
+      or any at, origin in origins { origin == :kept(place) and items[at] == item }
   }
 
   // No selected item is brought back, and no output leaves its own group's places.
-  misplaces_nothing = every origin in woven.origins {
+  misplaces_nothing = every origin in origins {
     match origin {
       :kept(place) => not is_selected(selection.groups, place)
       :made(place, group, _) => selection.groups[group].places.has(place)
@@ -187,10 +190,8 @@ spec fn does_no_harm(woven: Woven<Int>, selection: Selection<Int>) -> Bool {
   }
 
   // Neither the unselected items nor one group's outputs are repeated, or change their order.
-  reorders_nothing = every later in 0..woven.origins.size {
-    every earlier in 0..later {
-      keep_their_order(woven.origins[earlier], woven.origins[later])
-    }
+  reorders_nothing = every later in 0..origins.size {
+    every earlier in 0..later { keep_their_order(origins[earlier], origins[later]) }
   }
 
   loses_nothing and misplaces_nothing and reorders_nothing

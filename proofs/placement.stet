@@ -2,7 +2,7 @@
 part of placement
 
 // The leads of the first few outputs are all below a limit.
-spec fn lead_below(leads: [Int?], count: Int, limit: Int) -> Bool {
+pub spec fn lead_below(leads: [Int?], count: Int, limit: Int) -> Bool {
   every output, lead in leads {
     if output < count and lead is some(rank) { 0 <= rank < limit }
   }
@@ -73,4 +73,58 @@ proof fn one_place_for_each_run(leads: [Int?], count: Int, limit: Int) {
       )
     }
   }
+}
+
+// A later output never goes in an earlier place.
+pub proof fn lead_ranks_rise(leads: [Int?], place_count: Int, earlier: Int, later: Int) {
+  about rank_by_leads(leads, place_count, earlier), rank_by_leads(leads, place_count, later)
+
+  require place_count >= 0
+    and 0 <= earlier <= later < leads.size
+    and lead_below(leads, leads.size, place_count)
+
+  claim rank_by_leads(leads, place_count, earlier) <= rank_by_leads(leads, place_count, later)
+
+  spec rank = rank_by_leads(leads, place_count, earlier)
+  if rank > 0 { runs_give_bound(leads, place_count, rank) }
+}
+
+// If leads never go backward, an output is in its lead's own place.
+pub proof fn rising_leads_stay(leads: [Int?], place_count: Int, output: Int) {
+  require 0 <= output < leads.size and lead_below(leads, leads.size, place_count)
+  require every later in 0..leads.size, earlier in 0..later {
+    if leads[earlier] is some(one) and leads[later] is some(other) { one <= other }
+  }
+
+  claim if leads[output] is some(lead) { rank_by_leads(leads, place_count, output) == lead }
+
+  if leads[output] is some(lead) {
+    one_place_for_each_run(leads, output + 1, lead + 1)
+    count_same(
+      range_list(0, lead + 1),
+      rank => leads_any(leads, output + 1, rank),
+      rank => leads_any(leads, leads.size, rank),
+    )
+    prove open_ranks(leads, lead + 1).size == open_ranks(leads, lead).size + 1
+    prove with_new_leads(leads, output + 1).size == open_ranks(leads, lead + 1).size
+    passing_in_order(at => leads_any(leads, leads.size, at), lead, place_count)
+    passing_in_order(at => leads_any(leads, leads.size, at), lead + 1, place_count)
+  }
+}
+
+// If each of a group's items leads just one output, and there are no others, they fill its places
+// in turn.
+pub proof fn rearranged_in_place(leads: [Int?], output: Int) {
+  require 0 <= output < leads.size and lead_below(leads, leads.size, leads.size)
+  require every lead in leads { lead is not none }
+  require every later in 0..leads.size, earlier in 0..later { leads[earlier] != leads[later] }
+
+  claim rank_by_leads(leads, leads.size, output) == output
+
+  prove every at in 0..leads.size { has_new_lead(leads, at) }
+  prove with_new_leads(leads, output + 1).size == output + 1
+  prove with_new_leads(leads, leads.size).size == leads.size
+
+  one_place_for_each_run(leads, leads.size, leads.size)
+  prove open_ranks(leads, leads.size) == range_list(0, leads.size)
 }

@@ -86,3 +86,176 @@ spec fn are_acceptable(
     is_acceptable(groups[number], answers[number], may_close, may_grow)
   }
 }
+
+// These promises don't mention the rule for where outputs go.
+pub fn trace(
+  selection: Selection<Int>,
+  answers: TracedAnswers,
+  may_close: Bool,
+  may_grow: Bool,
+) -> Traced<Int> {
+  spec groups = selection.groups
+
+  claim if succeeds { does_no_harm(result.items, result.origins, selection) }
+
+  // No output is lost.
+  claim if succeeds {
+    every number, group in groups, output in 0..answers[number].size {
+      any place in group.places { result.origins.has(:made(place, number, output)) }
+    }
+  }
+
+  // If a group's leads never go backward, each of its outputs is in its lead's own place.
+  claim if succeeds {
+    every origin in result.origins {
+      if origin is :made(place, group, output)
+          and never_go_back(answers[group])
+          and answers[group][output].sources.get(0) is some(lead) {
+        place == groups[group].places[lead]
+      }
+    }
+  }
+
+  var given = List<List<Int>>()
+  traced = trace_in_turn(selection, answers, may_close, may_grow, edit given)
+  prove every place in 0..selection.items.size {
+    is_selected(groups, place) or traced.origins.has(:kept(place))
+  }
+
+  prove every number, group in groups {
+    lead_below(first_sources(answers[number]), answers[number].size, group.places.size)
+  }
+
+  prove every number, group in groups, output in 0..answers[number].size {
+    traced.origins.has(
+      :made(
+        group.places[rank_by_leads(first_sources(answers[number]), group.places.size, output)],
+        number,
+        output,
+      )
+    )
+  }
+
+  prove every number, group in groups, output in 0..answers[number].size {
+    if never_go_back(answers[number]) and answers[number][output].sources.get(0) is some(lead) {
+      rank_by_leads(first_sources(answers[number]), group.places.size, output) == lead
+    }
+  } by {
+    rising_leads_stay(first_sources(answers[number]), group.places.size, output)
+  }
+
+  traced
+}
+
+spec fn never_go_back(outputs: [Output<Int>]) -> Bool {
+  every later in 0..outputs.size, earlier in 0..later {
+    outputs[earlier].sources.is_empty()
+      or outputs[later].sources.is_empty()
+      or outputs[earlier].sources[0] <= outputs[later].sources[0]
+  }
+}
+
+// A function that only rearranges is never refused, and gets the layout that apply would give it.
+pub fn trace_rearranged(
+  selection: Selection<Int>,
+  answers: TracedAnswers,
+  may_close: Bool,
+  may_grow: Bool,
+) -> Traced<Int> {
+  spec groups = selection.groups
+  spec fits_due = groups.map(group => fit_for(group, group.places.size, :refuse, :refuse))
+
+  proved require only_rearrange(answers, selection.groups)
+  claim succeeds and is_layout(result.origins, selection.items.size, groups, fits_due)
+
+  prove every number, group in groups, output in 0..group.places.size {
+    rank_by_leads(first_sources(answers[number]), group.places.size, output) == output
+  } by {
+    rearranged_in_place(first_sources(answers[number]), output)
+  }
+
+  prove every number, group in groups { is_acceptable(group, answers[number], may_close, may_grow) }
+
+  var given = List<List<Int>>()
+  trace_in_turn(selection, answers, may_close, may_grow, edit given)
+}
+
+// Each group has an output for each item, and each of those names a different one.
+spec fn only_rearrange(answers: TracedAnswers, groups: [Group]) -> Bool {
+  answers.size == groups.size and every number, outputs in answers {
+    outputs.size == groups[number].places.size
+      and (every output in outputs {
+        output.sources.size == 1 and 0 <= output.sources[0] < outputs.size
+      })
+      and every later in 0..outputs.size, earlier in 0..later {
+        outputs[earlier].sources[0] != outputs[later].sources[0]
+      }
+  }
+}
+
+pub fn agrees_with_apply(
+  selection: Selection<Int>,
+  answers: TracedAnswers,
+  may_close: Bool,
+  may_grow: Bool,
+) -> Bool {
+  proved require only_rearrange(answers, selection.groups)
+  claim succeeds and result
+
+  traced = trace_rearranged(selection, answers, may_close, may_grow)
+  untraced = answers.map(outputs => outputs.map(output => output.item))
+  var given = List<List<Int>>()
+  woven = apply_in_turn(selection, untraced, :refuse, :refuse, edit given)
+  proof have_one_order(traced.origins, woven.origins)
+  traced.origins == woven.origins and traced.items == woven.items
+}
+
+// The same origins can only be put in order in one way.
+proof fn have_one_order(these: [Origin], those: [Origin]) {
+  require is_in_order(these) and is_in_order(those)
+  require every origin: Origin { these.has(origin) == those.has(origin) }
+
+  claim these == those
+
+  prove every count in 0..=min(these.size, those.size) {
+    every at in 0..count {
+      those.has(these[at]) and these.has(those[at]) and these[at] == those[at]
+    }
+  }
+
+  prove if these.size < those.size { these.has(those[these.size]) }
+  prove if those.size < these.size { those.has(these[those.size]) }
+}
+
+pub fn trace_unchanged(
+  selection: Selection<Int>,
+  answers: TracedAnswers,
+  may_close: Bool,
+  may_grow: Bool,
+) -> List<Int> {
+  proved require answers.size == selection.groups.size and every number, group in selection.groups {
+    answers[number].size == group.places.size and every rank, place in group.places {
+      answers[number][rank].item == selection.items[place]
+        and answers[number][rank].sources == [rank]
+    }
+  }
+
+  claim succeeds and result == selection.items
+
+  traced = trace_rearranged(selection, answers, may_close, may_grow)
+  prove every place in 0..selection.items.size {
+    is_selected(selection.groups, place) or traced.origins.has(:kept(place))
+  }
+
+  prove every number, group in selection.groups {
+    every rank, place in group.places { traced.origins.has(:made(place, number, rank)) }
+  }
+
+  prove every place in 0..selection.items.size {
+    any origin in traced.origins { place_of(origin) == place }
+  }
+
+  proof counts_up(traced.origins.map(place_of), selection.items.size)
+  prove every at, origin in traced.origins { traced.items[at] == selection.items[place_of(origin)] }
+  traced.items
+}

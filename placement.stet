@@ -17,12 +17,7 @@ pub fn Placement.count_in(self, rank: Size) -> Int {
   claim (result == 0) == closes(@leads, @bounds.size - 1, rank)
   claim (result > 1) == grows(@leads, @bounds.size - 1, rank)
 
-  start = @bounds[rank]
-  end = @bounds[rank + 1]
-  prove if end < start { rank_by_leads(@leads, @bounds.size - 1, end) < rank }
-  prove if start < end { rank_by_leads(@leads, @bounds.size - 1, start) == rank }
-  prove if start < end { rank_by_leads(@leads, @bounds.size - 1, end - 1) == rank }
-  end - start
+  @bounds[rank + 1] - @bounds[rank]
 }
 
 // An output whose lead is new starts a run, which lasts until the next such output. The runs go in
@@ -50,7 +45,6 @@ pub fn place_outputs(take leads: List<Int?>, place_count: Size) -> Placement {
     invariant every done, bound in bounds { is_bound(bound, leads, place_count, done) }
 
     if is_open[rank] { placed_runs += 1 }
-    prove placed_runs == open_ranks(leads, rank + 1).size
     proof runs_give_bound(leads, place_count, rank + 1)
     bounds.push(outputs_in_runs(run_starts, placed_runs, leads.size))
   }

@@ -5,9 +5,7 @@ part proofs/traced
 
 import ./grouping { Group, is_selected }
 import ./layout { Origin, is_in_order, is_layout, is_layout_by_leads, place_of }
-import ./placement {
-  lead_below, lead_ranks_rise, rank_by_leads, rearranged_in_place, rising_leads_stay,
-}
+import ./placement { rank_by_leads, rearranged_in_place, rising_leads_stay }
 import ./policy { Policy, outputs_before }
 import ./weave {
   LengthMismatch, Output, Selection, TraceFailure, Traced, Woven, are_accepted, first_sources,

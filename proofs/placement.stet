@@ -2,7 +2,7 @@
 part of placement
 
 // The leads of the first few outputs are all below a limit.
-pub spec fn lead_below(leads: [Int?], count: Int, limit: Int) -> Bool {
+spec fn lead_below(leads: [Int?], count: Int, limit: Int) -> Bool {
   every output, lead in leads {
     if output < count and lead is some(rank) { 0 <= rank < limit }
   }
@@ -25,7 +25,6 @@ proof fn runs_give_bound(leads: [Int?], place_count: Int, rank: Int) {
   claim is_bound(bound, leads, place_count, rank)
 
   one_place_for_each_run(leads, leads.size, place_count)
-  prove starts.size == open_ranks(leads, place_count).size
   passing_in_order(at => leads_any(leads, leads.size, at), rank, place_count)
   prove every output in 0..leads.size {
     (output < bound) == (rank_by_leads(leads, place_count, output) < rank)
@@ -45,7 +44,6 @@ proof fn passing_in_order(passes: fn(Int) -> Bool, limit: Int, count: Int) {
   claim every at, number in all { (number < limit) == (at < below.size) }
 
   prove range_list(0, count) == range_list(0, limit) + range_list(limit, count)
-  prove all == below + range_list(limit, count).filter(passes)
 }
 
 // The first few outputs have as many new leads as there are items that lead them.
@@ -105,8 +103,6 @@ pub proof fn rising_leads_stay(leads: [Int?], place_count: Int, output: Int) {
       rank => leads_any(leads, output + 1, rank),
       rank => leads_any(leads, leads.size, rank),
     )
-    prove open_ranks(leads, lead + 1).size == open_ranks(leads, lead).size + 1
-    prove with_new_leads(leads, output + 1).size == open_ranks(leads, lead + 1).size
     passing_in_order(at => leads_any(leads, leads.size, at), lead, place_count)
     passing_in_order(at => leads_any(leads, leads.size, at), lead + 1, place_count)
   }
@@ -122,9 +118,7 @@ pub proof fn rearranged_in_place(leads: [Int?], output: Int) {
   claim rank_by_leads(leads, leads.size, output) == output
 
   prove every at in 0..leads.size { has_new_lead(leads, at) }
-  prove with_new_leads(leads, output + 1).size == output + 1
   prove with_new_leads(leads, leads.size).size == leads.size
 
   one_place_for_each_run(leads, leads.size, leads.size)
-  prove open_ranks(leads, leads.size) == range_list(0, leads.size)
 }

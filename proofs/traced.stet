@@ -122,20 +122,6 @@ pub fn trace(
     is_selected(groups, place) or traced.origins.has(:kept(place))
   }
 
-  prove every number, group in groups {
-    lead_below(first_sources(answers[number]), answers[number].size, group.places.size)
-  }
-
-  prove every number, group in groups, output in 0..answers[number].size {
-    traced.origins.has(
-      :made(
-        group.places[rank_by_leads(first_sources(answers[number]), group.places.size, output)],
-        number,
-        output,
-      )
-    )
-  }
-
   prove every number, group in groups, output in 0..answers[number].size {
     if never_go_back(answers[number]) and answers[number][output].sources.get(0) is some(lead) {
       rank_by_leads(first_sources(answers[number]), group.places.size, output) == lead
@@ -173,8 +159,6 @@ pub fn trace_rearranged(
   } by {
     rearranged_in_place(first_sources(answers[number]), output)
   }
-
-  prove every number, group in groups { is_acceptable(group, answers[number], may_close, may_grow) }
 
   var given = List<List<Int>>()
   trace_in_turn(selection, answers, may_close, may_grow, edit given)
@@ -216,12 +200,6 @@ proof fn have_one_order(these: [Origin], those: [Origin]) {
   require every origin: Origin { these.has(origin) == those.has(origin) }
 
   claim these == those
-
-  prove every count in 0..=min(these.size, those.size) {
-    every at in 0..count {
-      those.has(these[at]) and these.has(those[at]) and these[at] == those[at]
-    }
-  }
 
   prove if these.size < those.size { these.has(those[these.size]) }
   prove if those.size < these.size { those.has(these[those.size]) }

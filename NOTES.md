@@ -25,3 +25,5 @@ None.
 - The function isn't run on any group after one that fails or is refused.
 - A key's text only names its group. Two keys that differ but print alike make two groups, which their `places` tell apart.
 - With `:evenly`, output number k of m goes in the group's place number k × n / m of n, rounded down. So the first place only closes when they all do.
+- A place that isn't open, but gets just one output, neither closes nor grows. So a strict traced call may replace a group's only item by an output with no sources.
+- A message writes a group's size with commas, as in `has 1,200 items`, and its other numbers without.

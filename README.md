@@ -27,6 +27,7 @@ expect woven.origins[6] == :kept(place: 5)
 | `.range(start, end)` | Keeps each group's items from `start` up to but not including `end`, counting within the group from 0. `end` may be left out, or be past the group's end. It panics unless `0 <= start <= end`. |
 | `.group_by(key)` | Splits each group by a key, which can be any value that a Map takes and a string can show. Put an optional key in a tuple or a `data` record. |
 | `.apply(function, close, grow)` | Runs the function once on each group, and returns the new `items`, their `origins` and the `groups`. |
+| `.apply_traced(function, may_close, may_grow)` | The same, for a function that names each output's sources. It also returns their places, as `sources`. |
 
 Chain these in any order to nest them. A selection can be kept and used again, and the original list never changes. No group is empty, so if nothing is selected the function isn't run. If your test, key or function fails, the call fails in the same way. Time and memory grow in proportion to the list and the output, including its `groups`. Each group has its own copy of the text of all its keys, so keep a key short if you split its group many ways.
 
@@ -47,12 +48,12 @@ That message is one line. It has each key's text in double quotes, outermost fir
 
 If your function calls `apply` itself, a mismatch from that inner call passes through unchanged. Its `places` count within the part that your function was given, and its `keys` leave out the outer group's. Chain the selections instead, to have the group named in full.
 
-A policy goes by lengths alone. If your function drops an item, the place that closes is the policy's choice, and needn't be that item's.
+A policy goes by lengths alone. If your function drops an item, the place that closes is the policy's choice, and needn't be that item's. A traced call closes that item's own place.
 
 ## Where each item came from
 A *place* is a position in the original list. `origins[i]` is `:kept(place)` if `items[i]` wasn't selected. Otherwise it's `:made(place, group, output)`: item number `output` of what the function returned for `groups[group]`, which was put in `place`.
 
-The package can't see into your function. To learn which item a sort put where, number the items first:
+The package can't see into your function. To learn which item a sort put where, make a traced call, or number the items first:
 
 ```stet
 rows = weave.numbered(["pear", "fig", "date"])
@@ -60,13 +61,70 @@ sorted = weave.select(rows).range(1).apply(part => part.sorted_by(row => row.ite
 expect sorted.items.map(row => row.place) == [0, 2, 1]
 ```
 
+## Traced calls
+Use `apply_traced` to drop, repeat or merge items without moving the rest, or to see which items made an output. Your function gets each group's items as it does from `apply`, and returns a list of `weave.Output { item, sources }`. The *sources* are none, one or several of the items that it was given, numbered from 0. The first one named is the output's *lead*.
+
+```stet
+// Drop b from a playlist whose small letters are selected.
+playlist = "aaXbYc".char_list()
+edited = weave.select(playlist)
+  .matching(song => song is 'a'..='z')
+  .apply_traced(part => {
+    wanted = weave.numbered(part).filter(row => row.item != 'b')
+    wanted.map(row => weave.Output { item: row.item, sources: [row.place] })
+  }, may_close: true)
+
+expect edited.items == "aaXYc".char_list()
+```
+
+```stet
+// Merge each customer's rows into their sum.
+sales: List<(Text, Int)> = [("ann", 10), ("bo", 5), ("ann", 3), ("bo", 7), ("ann", 20)]
+report = weave.select(sales)
+  .group_by(sale => sale.0)
+  .apply_traced(rows => {
+    total = (copy rows[0].0, rows.sum(sale => sale.1))
+    [weave.Output { item: total, sources: List.filled_by(rows.size, at => at) }]
+  }, may_close: true)
+
+expect report.items == [("ann", 33), ("bo", 12)]
+expect report.sources == [[0, 2, 4], [1, 3]]
+```
+
+demo/traced.stet has a longer playlist and report: `stet run demo/traced.stet`.
+
+The result is a `Traced`, whose `items`, `origins` and `groups` mean what they do for `apply`. `sources[i]` has the sources of `items[i]` as places in the original list, in the order named, repeats included. An unselected item's only source is its own place. Time and memory grow in proportion to the list, the outputs and their sources.
+
+### Where outputs go
+Within each group:
+- A place is *open* if its item leads some output.
+- Take the outputs in the order returned. One whose lead hasn't led an earlier output goes in the earliest open place that no such output has yet taken. So a sort moves items among the open places.
+- Every other output goes in the same place as the output before it. Outputs with no sources at the very start go in the first open place, or, if none is open, in the group's first place.
+
+So if your leads never go backward, each output that has a lead is in its lead's own place.
+
+### When a traced call fails
+A place *closes* if it gets no output, and *grows* if it gets several. Neither is allowed unless you pass `may_close: true` or `may_grow: true`, even if the group's length is unchanged. The first group that fails ends the call, with a `TraceFailure` that has the `group` and a `reason`:
+
+| `reason` | What it names | How the failure prints |
+|-|-|-|
+| `:bad_source(output, source)` | The group's first output with a source that isn't one of its items, and that output's first such source. | `group "bo" has 2 items, but output 1 names item 2` |
+| `:would_close(place)` | The group's earliest offending place in the original list, if that one would close. | `group "ann" would close place 2` |
+| `:would_grow(place)` | The same, if it would grow. | `the selection would grow place 0` |
+
+A bad source fails the call whatever you allowed, and within a group it comes before a refusal. The message names the group as a `LengthMismatch` does. Your function's own failure passes through unchanged, even if it's from an inner `apply` or `apply_traced`.
+
 ## What's proved
 - Every unselected item is in the result once, with its value, and they keep their order among themselves.
 - A function that changes nothing gives back the original list.
-- Everything that the function returns is in the result once, in order, and in the place of its own group that the policy gives it. Nothing else is there.
+- Everything that the function returns is in the result once, in order, and in the place of its own group that the policy gives it, or in a traced call, that the rules above do. Nothing else is there.
+- If a group's leads never go backward, each of its outputs that has a lead is in its lead's own place.
+- A traced result's sources are exactly those that the function named, and an unselected item's is its own place.
+- A traced function that only rearranges, naming each item as its own source, is never refused, and gets the items and origins that a strict `apply` gives.
 - `:first` and `:last` close or grow just the places at that end, and with `:evenly` no two places differ by more than one item.
 - The function is given each group's items once, in order, and isn't run again after it fails or is refused.
 - `apply` fails exactly when the function does or a policy refuses some group's length. A refusal names the first such group.
+- `apply_traced` fails exactly when the function does, a source is bad, or a place would close or grow that may not. A `TraceFailure` has the first such group, and the reason that the table above gives.
 - Each origin is true of its item, and `numbered` pairs every item with its own position.
 - Groups never overlap, and each group of a nested selection lies within one group of the outer one.
 - `matching` and `range` select exactly the items that they should, and never split, rename or reorder groups.
@@ -74,15 +132,15 @@ expect sorted.items.map(row => row.place) == [0, 2, 1]
 - A group's `keys` are true: `select` gives it none, and each `group_by` adds the text of its items' key.
 - Nothing in the package panics, unless a range breaks `0 <= start <= end` or memory runs out. So a program that says `must not panic` can use it, and only has to prove its own code, including its ranges and closures.
 
-proved.stet has the proofs that aren't beside the code.
+proved.stet and the .stet files in proofs/ have the proofs that aren't beside the code.
 
 ### Where the proofs stop
-They're for calls that end, on lists of Int, with keys that are Int or Text. Your function may keep state, as a shuffle does, or fail. So may a test or a key, but if one of those keeps state, it's only tested that the selected items, the groups and their names follow its answers. That a function which changes nothing gives back the list is proved for `part => part`.
+They're for calls that end, on lists of Int, with keys that are Int or Text. Your function may keep state, as a shuffle does, or fail. So may a test or a key, but if one of those keeps state, it's only tested that the selected items, the groups and their names follow its answers. That a function which changes nothing gives back the list is proved for `part => part`, and for any traced function that returns each item in turn, naming itself.
 
 These are only tested too:
-- That a test or a key is asked once about each item, in order. tests/model.tests compares those calls, and whole results, with a slow model, using closures that keep state and functions that fail.
-- The failure's message. tests/message.tests checks that it's one line, and reads the exact keys back from it, for generated keys and for every character.
-- Other types of item and key, the defaults of `end`, `close` and `grow`, and that time grows in proportion to the list. These have examples.
+- That a test or a key is asked once about each item, in order. tests/model.tests compares those calls, and whole results, with a slow model, using closures that keep state and functions that fail. tests/traced_model.tests has a model of the traced call.
+- A failure's message, for either call. tests/message.tests checks that it's one line, and reads the exact keys back from it, for generated keys and for every character.
+- Other types of item and key, the defaults of `end`, `close`, `grow`, `may_close` and `may_grow`, and that time grows in proportion to the list. These have examples.
 - That another project can be released under `must not panic`. test/must-not-panic.sh releases one.
 - That `range` is the only function that asks anything of its caller, which the proof about panics relies on. test/interface.sh lists what another project can call.
 

@@ -3,6 +3,8 @@
 //
 //     unplayed = weave.select(songs).matching(song => not song.is_played)
 //     playlist = unplayed.apply(part => part.sorted_by(song => song.title)).items
+//
+// To drop, repeat or merge items without moving the rest, use apply_traced.
 
 pub module
 

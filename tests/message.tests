@@ -48,6 +48,12 @@ test "a group with no keys is called the selection" {
   expect "{mismatch}" == "the selection has 2 items, but the function returned 0"
 }
 
+test "only a group's size is written with commas" {
+  group = Group { keys: [], places: List.filled_by(1200, place => place) }
+  expect "{TraceFailure { group, reason: :bad_source(1000, 1200) }}"
+    == "the selection has 1,200 items, but output 1000 names item 1200"
+}
+
 // Reads the keys back from such a message, as a user would.
 fn keys_in(message: Str) -> List<Text>? {
   name = try message.strip_suffix(" has 1 item, but the function returned 0")

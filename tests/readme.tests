@@ -37,3 +37,30 @@ test dots_replaced {
   "123456", :last   => "a1b2c3d456e"
   "123456", :evenly => "a12b3c45d6e"
 }
+
+test "the traced playlist" {
+  // Drop b from a playlist whose small letters are selected.
+  playlist = "aaXbYc".char_list()
+  edited = weave.select(playlist)
+    .matching(song => song is 'a'..='z')
+    .apply_traced(part => {
+      wanted = weave.numbered(part).filter(row => row.item != 'b')
+      wanted.map(row => weave.Output { item: row.item, sources: [row.place] })
+    }, may_close: true)
+
+  expect edited.items == "aaXYc".char_list()
+}
+
+test "the traced report" {
+  // Merge each customer's rows into their sum.
+  sales: List<(Text, Int)> = [("ann", 10), ("bo", 5), ("ann", 3), ("bo", 7), ("ann", 20)]
+  report = weave.select(sales)
+    .group_by(sale => sale.0)
+    .apply_traced(rows => {
+      total = (copy rows[0].0, rows.sum(sale => sale.1))
+      [weave.Output { item: total, sources: List.filled_by(rows.size, at => at) }]
+    }, may_close: true)
+
+  expect report.items == [("ann", 33), ("bo", 12)]
+  expect report.sources == [[0, 2, 4], [1, 3]]
+}

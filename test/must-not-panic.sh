@@ -58,6 +58,15 @@ fn reverse_alternate(numbers: [Int]) -> List<Int> {
   teams.apply(part => if part.size > 5 { fail TooLong {} } else { part.reversed() }).items
 }
 
+fn odd_ones_out(numbers: [Int]) -> List<Int> {
+  traced = weave.select(numbers).range(1).apply_traced(part => {
+    evens = weave.numbered(part).filter(row => row.item % 2 == 0)
+    evens.map(row => weave.Output { item: row.item, sources: [row.place] })
+  }, may_close: true)
+
+  traced.items
+}
+
 // The traced function keeps state, may fail, and may name any source.
 fn picked(songs: [Song], take picks: List<Int>) -> Text {
   traced = weave.select(songs).group_by(song => song.artist).apply_traced(part => {
@@ -79,6 +88,7 @@ fn main() {
   Console.print("{shuffle_unplayed(songs).map(song => song.is_played)}")
   Console.print("{places_left(songs)}")
   Console.print("{reverse_alternate([0, 1, 2, 3, 4, 5, 6, 7])}")
+  Console.print("{odd_ones_out([1, 2, 3, 4])}")
   Console.print(picked(songs, [0, 1]))
   Console.print(picked(songs, [-1, 1]))
   _ = weave.select(songs).group_by(song => song.artist).apply(_ => []) catch mismatch {
@@ -100,6 +110,7 @@ diff - printed.txt <<'END'
 [false, true, false]
 [1, 0]
 [4, 1, 6, 3, 0, 5, 2, 7]
+[1, 2, 4]
 [[1], [2]]
 group "Dolly Parton" has 1 item, but output 0 names item -1
 group "ABBA" has 2 items, but the function returned 0

@@ -1,7 +1,8 @@
 # Notes
 
 ## Open questions about the spec
-None.
+- **Should a match in a nested selection bring a neighbour that the outer one left out?** It doesn't. The ticket has each match bring the items directly before and after it, but rule 6 forbids that here, and the ticket doesn't change rule 6. The item still counts toward the distance. So on `a b X c`, `range(2)` and then 1 on each side selects just `X c`.
+- **Should a match bring a neighbour from another group?** It doesn't, since working on them together would mix two groups, against rule 6. The neighbour could be selected in its own group instead, but then one customer's disputed payment would have the function change another customer's row. A caller who wants that can match first, and group afterward.
 
 ## Rules that must always hold
 1. Items that I didn't select keep their values and their order among themselves.
@@ -18,6 +19,8 @@ None.
 12. In a traced call, if my outputs' leads never go backward, each output that has a lead is in its lead's own place.
 13. A traced result's sources are exactly those that my function named, in order and with repeats. An unselected item's only source is its own place. A source that isn't one of the group's items fails the call.
 14. A traced function that only rearranges, naming each item as its own source, gets the items and origins that `apply` gives.
+15. Every item that passes my test is selected, and any other selected item is within my counts of one that passed.
+16. With both counts 0, a test selects just the items that pass it.
 
 ## Other rules
 - Groups come in the order in which their keys first appear, and nested groups follow their outer group's order. Narrowing a selection doesn't reorder them.

@@ -32,6 +32,30 @@ internal fn Group.passing<T, E>(self, items: [T], passes: fn(T) -> Bool fails E)
   passed
 }
 
+// The places of a group's matches and their neighbours, in a list of this size.
+internal fn Group.around(
+  self,
+  take matches: List<Size>,
+  before: Int,
+  after: Int,
+  size: Size,
+) -> List<Size> {
+  require are_below(@places, size) and are_below(matches, size)
+  claim are_below(result, size)
+
+  if before <= 0 and after <= 0 { return matches }  // This only saves time.
+
+  // `next` is the first match that isn't too far behind. If it's too far ahead, so are the rest.
+  // A count is never added to a place, since that could overflow.
+  var near = List<Size>(), next = 0
+  for place in @places {
+    while next < matches.size and place - matches[next] > max(after, 0) { next += 1 }
+    if next < matches.size and matches[next] - place <= max(before, 0) { near.push(place) }
+  }
+
+  near
+}
+
 // The places of a range of a group's own items, in a list of this size.
 internal fn Group.between(self, start: Int, end: Int, size: Size) -> List<Size> {
   require 0 <= start <= end and are_below(@places, size)

@@ -85,13 +85,21 @@ pub fn select<T>(items: [T]) -> Selection<T> {
   Selection { items, groups }
 }
 
-// Narrows each group to the items that pass a test.
-pub fn Selection.matching<T, E>(take self, passes: fn(T) -> Bool fails E) -> Selection<T> fails E {
+// Narrows each group to the items that pass a test, and their neighbours. A match's neighbours are
+// the items of its own group that are at most `before` places before it in the original list, or
+// `after` places after it. A count of 0 or less adds nothing.
+pub fn Selection.matching<T, E>(
+  take self,
+  passes: fn(T) -> Bool fails E,
+  before: Int = 0,
+  after: Int = 0,
+) -> Selection<T> fails E {
   claim if succeeds {
     identical(result.items, old @items) and narrows(result.groups, old @groups)
   }
 
-  claim if succeeds {
+  // With no counts, it selects just the items that pass.
+  claim if succeeds and before <= 0 and after <= 0 {
     every place, item in old @items {
       is_selected(result.groups, place) == (is_selected(old @groups, place) and passes(item))
     }
@@ -110,8 +118,9 @@ pub fn Selection.matching<T, E>(take self, passes: fn(T) -> Bool fails E) -> Sel
       every place in earlier.places { passes(@items[place]) succeeds }
     }
 
-    // Here and in range, the call would keep a guard if it said `group` for `@groups[done]`.
-    add_group(edit groups, group.keys, @groups[done].passing(@items, passes))
+    // Here and in range, a call would keep a guard if it said `group` for `@groups[done]`.
+    matches = @groups[done].passing(@items, passes)
+    add_group(edit groups, group.keys, @groups[done].around(matches, before, after, @items.size))
   }
 
   Selection { items: @items, groups }

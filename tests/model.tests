@@ -11,6 +11,8 @@ pub type Step =
   | by_remainder(Small)
   | kept_by_chance
   | by_chance(Small)
+  | near_at_least(low: Small, before: Int, after: Int)
+  | near_by_chance(before: Small, after: Small)
 
 pub type Steps = List<Step> where it.size <= 4
 
@@ -69,6 +71,9 @@ pub fn selected(items: [Int], steps: [Step], edit caller: Caller) -> weave.Selec
       :by_remainder(divisor) => selection.group_by(n => n % (divisor + 1))
       :kept_by_chance => selection.matching(n => caller.roll(n, 4) > 0)
       :by_chance(most) => selection.group_by(n => caller.roll(n, most + 1))
+      :near_at_least(low, before, after) => selection.matching(n => n >= low, before, after)
+      :near_by_chance(before, after) =>
+        selection.matching(n => caller.roll(n, 6) == 0, before, after)
     }
   }
 
@@ -87,6 +92,12 @@ fn model_groups(items: [Int], steps: [Step], edit caller: Caller) -> List<Group>
 }
 
 fn model_step(items: [Int], group: Group, step: Step, edit caller: Caller) -> List<Group> {
+  matches = group.places.filter(place => match step {
+    :near_at_least(low, _, _) => items[place] >= low
+    :near_by_chance(_, _) => caller.roll(items[place], 6) == 0
+    else => false
+  })
+
   var inner = List<Group>()
   for rank, place in group.places {
     (is_selected, keys) = match step {
@@ -95,6 +106,8 @@ fn model_step(items: [Int], group: Group, step: Step, edit caller: Caller) -> Li
       :by_remainder(divisor) => (true, group.keys + ["{items[place] % (divisor + 1)}"])
       :kept_by_chance => (caller.roll(items[place], 4) > 0, group.keys)
       :by_chance(most) => (true, group.keys + ["{caller.roll(items[place], most + 1)}"])
+      :near_at_least(_, before, after) => (model_is_near(place, matches, before, after), group.keys)
+      :near_by_chance(before, after) => (model_is_near(place, matches, before, after), group.keys)
     }
 
     if not is_selected { continue }
@@ -105,6 +118,11 @@ fn model_step(items: [Int], group: Group, step: Step, edit caller: Caller) -> Li
   }
 
   inner
+}
+
+fn model_is_near(place: Size, matches: [Size], before: Int, after: Int) -> Bool {
+  matches.has(place)
+    or matches.any(passed => (place - passed).abs() <= if place < passed { before } else { after })
 }
 
 // Which of a group's places gets item number `output`.
@@ -250,6 +268,21 @@ test "every small pair of lengths agrees with the model" {
     for returned in 0..=7 {
       for policy in Policy.all {
         expect_agreement(items, [], :resized(returned), policy, policy)
+      }
+    }
+  }
+}
+
+test "every choice of matches among six items, with every count, agrees with the model" {
+  outer_steps: List<List<Step>> = [[], [:kept_by_chance], [:by_chance(1)]]
+  for code in 0..64 {
+    items = List.filled_by(6, place => (code >> place) & 1)
+    for outer in outer_steps {
+      for before in -1..=6 {
+        for after in -1..=6 {
+          steps = outer + [Step.near_at_least(1, before, after)]
+          expect_agreement(items, steps, :reversed, :refuse, :refuse, u64(code))
+        }
       }
     }
   }

@@ -43,12 +43,32 @@ internal fn Group.around(
   require are_below(@places, size) and are_below(matches, size)
   claim are_below(result, size)
 
+  spec is_sound =
+    rise_below(@places, size) and rise_below(old matches, size) and is_within(old matches, @places)
+
+  claim if is_sound {
+    rise_below(result, size) and is_within(result, @places) and every place in @places {
+      result.has(place) == any passed in old matches { is_near(place, passed, before, after) }
+    }
+  }
+
   if before <= 0 and after <= 0 { return matches }  // This only saves time.
 
   // `next` is the first match that isn't too far behind. If it's too far ahead, so are the rest.
   // A count is never added to a place, since that could overflow.
   var near = List<Size>(), next = 0
-  for place in @places {
+  for rank, place in @places {
+    invariant is_within(near, @places[..rank])
+    invariant if is_sound {
+      every skipped in matches[..next], later in @places[rank..] { later - skipped > max(after, 0) }
+    }
+
+    invariant if is_sound {
+      rise_below(near, size) and every earlier in @places[..rank] {
+        near.has(earlier) == any passed in matches { is_near(earlier, passed, before, after) }
+      }
+    }
+
     while next < matches.size and place - matches[next] > max(after, 0) { next += 1 }
     if next < matches.size and matches[next] - place <= max(before, 0) { near.push(place) }
   }
@@ -201,6 +221,11 @@ pub spec fn narrows(inner: [Group], outer: [Group]) -> Bool {
 
 pub spec fn is_selected(groups: [Group], place: Int) -> Bool {
   any group in groups { group.places.has(place) }
+}
+
+// A place is a match's own, or one of the few directly before it or after it.
+pub spec fn is_near(place: Int, passed: Int, before: Int, after: Int) -> Bool {
+  place == passed or passed - before <= place < passed or passed < place <= passed + after
 }
 
 spec fn are_together(groups: [Group], one: Int, other: Int) -> Bool {

@@ -11,7 +11,7 @@ pub module
 part traced
 
 import ./grouping {
-  add_group, add_one_key, are_sound, is_selected, is_split_by_key, keep_keys, keep_order,
+  add_group, add_one_key, are_sound, is_near, is_selected, is_split_by_key, keep_keys, keep_order,
   follow_first_items, lie_below, narrows,
 }
 import ./layout { Fit, is_layout, lay_out, lay_out_by_leads }
@@ -96,6 +96,15 @@ pub fn Selection.matching<T, E>(
 ) -> Selection<T> fails E {
   claim if succeeds {
     identical(result.items, old @items) and narrows(result.groups, old @groups)
+  }
+
+  // An item stays selected exactly if it passes, or is near one in its own group that does.
+  claim if succeeds {
+    every group in old @groups, place in group.places {
+      is_selected(result.groups, place) == any other in group.places {
+        passes((old @items)[other]) and is_near(place, other, before, after)
+      }
+    }
   }
 
   // With no counts, it selects just the items that pass.

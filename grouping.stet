@@ -63,6 +63,7 @@ internal fn Group.around(
       every skipped in matches[..next], later in @places[rank..] { later - skipped > max(after, 0) }
     }
 
+    // The places so far were kept exactly if they're near a match.
     invariant if is_sound {
       rise_below(near, size) and every earlier in @places[..rank] {
         near.has(earlier) == any passed in matches { is_near(earlier, passed, before, after) }
@@ -122,6 +123,7 @@ internal fn Group.split<T, K: Key + Copy + Shown, E>(
   })
 
   for rank, place in @places {
+    // There's a part for each key, and its places stay in range, whatever closure is passed.
     invariant parts.size == keys.size and lie_below(parts, items.size)
     invariant every number, part in parts {
       every member in part.places {

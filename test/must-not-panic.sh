@@ -77,6 +77,16 @@ fn picked(songs: [Song], take picks: List<Int>) -> Text {
   "{traced.sources}"
 }
 
+// The counts may be any numbers, and the second test keeps state.
+fn reverse_near(numbers: [Int], before: Int, after: Int) -> List<Int> {
+  var is_first = true
+  near = weave.select(numbers)
+    .matching(n => n > 9, before, after)
+    .matching(_ => replace(edit is_first, false), before, after)
+
+  near.apply(part => part.reversed()).items
+}
+
 fn main() {
   songs = [
     Song { title: "Waterloo", artist: "ABBA" },
@@ -91,6 +101,7 @@ fn main() {
   Console.print("{odd_ones_out([1, 2, 3, 4])}")
   Console.print(picked(songs, [0, 1]))
   Console.print(picked(songs, [-1, 1]))
+  Console.print("{reverse_near([1, 2, 30, 4, 5], 1, Int.max_value())}")
   _ = weave.select(songs).group_by(song => song.artist).apply(_ => []) catch mismatch {
     Console.print("{mismatch}")
     return
@@ -113,5 +124,6 @@ diff - printed.txt <<'END'
 [1, 2, 4]
 [[1], [2]]
 group "Dolly Parton" has 1 item, but output 0 names item -1
+[1, 5, 4, 30, 2]
 group "ABBA" has 2 items, but the function returned 0
 END

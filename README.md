@@ -23,13 +23,33 @@ expect woven.origins[6] == :kept(place: 5)
 | Call | What it does |
 |-|-|
 | `weave.select(items)` | Selects the whole list, as one group. |
-| `.matching(test)` | Keeps the items that pass. |
+| `.matching(test, before, after)` | Keeps the items that pass, and as many [neighbours](#neighbours) on each side as you ask for. |
 | `.range(start, end)` | Keeps each group's items from `start` up to but not including `end`, counting within the group from 0. `end` may be left out, or be past the group's end. It panics unless `0 <= start <= end`. |
 | `.group_by(key)` | Splits each group by a key, which can be any value that a Map takes and a string can show. Put an optional key in a tuple or a `data` record. |
 | `.apply(function, close, grow)` | Runs the function once on each group, and returns the new `items`, their `origins` and the `groups`. |
 | `.apply_traced(function, may_close, may_grow)` | The same, for a function that names each output's sources. It also returns their places, as `sources`. |
 
 Chain these in any order to nest them. A selection can be kept and used again, and the original list never changes. No group is empty, so if nothing is selected the function isn't run. If your test, key or function fails, the call fails in the same way. Time and memory grow in proportion to the list and the output, including its `groups`. Each group has its own copy of the text of all its keys, so keep a key short if you split its group many ways.
+
+## Neighbours
+Give `matching` a count `before` or `after`, and each item that passes brings along that many of the items directly before or after it, whether or not they pass.
+
+```stet
+// Reverse X along with the one letter before it and the two after it.
+letters = "abXcde".char_list()
+near = weave.select(letters).matching(letter => letter == 'X', before: 1, after: 2)
+expect near.groups[0].places == [1, 2, 3, 4]
+expect near.apply(part => part.reversed()).items == "adcXbe".char_list()
+```
+
+demo/neighbours.stet moves songs with their introductions, and refunds a payment with its fee: `stet run demo/neighbours.stet`.
+
+- Both counts are 0 unless you give them. A count of 0 or less adds nothing on its side, and one that reaches past the end of the list stops there.
+- A neighbour brings no neighbours of its own, unless it passes too. In every other way it's a selected item like the rest.
+- An item that's near several matches is selected once. Separate stretches stay in one group, in their original order.
+- The test is asked once about each item, just as it is with no counts. Time and memory grow in proportion to the list, however large the counts are.
+
+Distance is counted in places of the original list, even in a nested selection. There, **a match only brings neighbours from its own group.** An item that an earlier step left out, or put in another group, counts toward the distance but isn't brought along. To bring neighbours whatever their keys, call `matching` before `group_by`.
 
 ## When lengths differ
 The output goes into its group's places in order. `close` says what happens if it's shorter, and `grow` if it's longer. Here the dots of `a.b.c.d.e` are replaced by digits:
@@ -127,7 +147,8 @@ A bad source fails the call whatever you allowed, and within a group it comes be
 - `apply_traced` fails exactly when the function does, a source is bad, or a place would close or grow that may not. A `TraceFailure` has the first such group, and the reason that the table above gives.
 - Each origin is true of its item, and `numbered` pairs every item with its own position.
 - Groups never overlap, and each group of a nested selection lies within one group of the outer one.
-- `matching` and `range` select exactly the items that they should, and never split, rename or reorder groups.
+- `matching` keeps every item that passes, and keeps any other exactly if it's within the counts of one in its own group that passed. With both counts 0 or less, it keeps just those that pass.
+- `range` selects exactly the items that it should. Neither it nor `matching` splits, renames or reorders groups.
 - `group_by` leaves no item out, and two items of a group stay together exactly if they have the same key. The new groups follow the order of the outer ones, and then of their first items.
 - A group's `keys` are true: `select` gives it none, and each `group_by` adds the text of its items' key.
 - Nothing in the package panics, unless a range breaks `0 <= start <= end` or memory runs out. So a program that says `must not panic` can use it, and only has to prove its own code, including its ranges and closures.
@@ -140,7 +161,7 @@ They're for calls that end, on lists of Int, with keys that are Int or Text. You
 These are only tested too:
 - That a test or a key is asked once about each item, in order. tests/model.tests compares those calls, and whole results, with a slow model, using closures that keep state and functions that fail. tests/traced_model.tests has a model of the traced call.
 - A failure's message, for either call. tests/message.tests checks that it's one line, and reads the exact keys back from it, for generated keys and for every character.
-- Other types of item and key, the defaults of `end`, `close`, `grow`, `may_close` and `may_grow`, and that time grows in proportion to the list. These have examples.
+- Other types of item and key, the defaults of `before`, `after`, `end`, `close`, `grow`, `may_close` and `may_grow`, and that time grows in proportion to the list, whatever the counts. These have examples.
 - That another project can be released under `must not panic`. test/must-not-panic.sh releases one.
 - That `range` is the only function that asks anything of its caller, which the proof about panics relies on. test/interface.sh lists what another project can call.
 

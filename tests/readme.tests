@@ -64,3 +64,11 @@ test "the traced report" {
   expect report.items == [("ann", 33), ("bo", 12)]
   expect report.sources == [[0, 2, 4], [1, 3]]
 }
+
+test "a match and its neighbours" {
+  // Reverse X along with the one letter before it and the two after it.
+  letters = "abXcde".char_list()
+  near = weave.select(letters).matching(letter => letter == 'X', before: 1, after: 2)
+  expect near.groups[0].places == [1, 2, 3, 4]
+  expect near.apply(part => part.reversed()).items == "adcXbe".char_list()
+}

@@ -42,7 +42,7 @@ expect near.groups[0].places == [1, 2, 3, 4]
 expect near.apply(part => part.reversed()).items == "adcXbe".char_list()
 ```
 
-demo/neighbours.stet moves songs with their introductions, and refunds a payment with its fee: `stet run demo/neighbours.stet`.
+demo/neighbours.stet drops a song with its introduction, and refunds a payment with its fee: `stet run demo/neighbours.stet`.
 
 - Both counts are 0 unless you give them. A count of 0 or less adds nothing on its side, and one that reaches past the end of the list stops there.
 - A neighbour brings no neighbours of its own, unless it passes too. In every other way it's a selected item like the rest.

@@ -1,23 +1,22 @@
-// A playlist whose songs move with their introductions, and payments that are refunded with fees.
+// Drops songs along with their introductions, and refunds a payment along with its fee.
 import weave
 
 data Track { title: Text, is_live: Bool = false }
 data Row { label: Text, amount: Int, is_disputed: Bool = false }
 
-fn sort_live_songs() {
+fn drop_live_songs() {
   tracks = [
     Track { title: "Introducing Waterloo" },
     Track { title: "Waterloo", is_live: true },
     Track { title: "Jolene" },
     Track { title: "Introducing Heroes" },
-    Track { title: "Heroes", is_live: true },
+    Track { title: "Heroes" },
   ]
 
-  playlist = weave.select(tracks).matching(track => track.is_live, before: 1).apply(part => {
-    part.chunks(2).list().sorted_by(pair => pair[1].title).flat_map(pair => copy pair)
-  })
+  playlist =
+    weave.select(tracks).matching(track => track.is_live, before: 1).apply(_ => [], close: :last)
 
-  Console.print("Playlist, with the live songs sorted:")
+  Console.print("Playlist, without the live song and its introduction:")
   for track in playlist.items { Console.print("  {track.title}") }
 }
 
@@ -38,6 +37,6 @@ fn refund_disputes() {
 }
 
 fn main() {
-  sort_live_songs()
+  drop_live_songs()
   refund_disputes()
 }

@@ -5,12 +5,10 @@ test "the demo of neighbours prints a playlist and a statement" {
   code = with Console = edit stdout, Log = FakeLog.new() { main() }
   expect code == 0
   expect stdout.out.utf8_lossy() == """
-    Playlist, with the live songs sorted:
+    Playlist, without the live song and its introduction:
+      Jolene
       Introducing Heroes
       Heroes
-      Jolene
-      Introducing Waterloo
-      Waterloo
     Statement, with the disputed payment and its fee refunded:
       hotel 0
       fee 0

@@ -135,34 +135,45 @@ A place *closes* if it gets no output, and *grows* if it gets several. Neither i
 A bad source fails the call whatever you allowed, and within a group it comes before a refusal. The message names the group as a `LengthMismatch` does. Your function's own failure passes through unchanged, even if it's from an inner `apply` or `apply_traced`.
 
 ## What's proved
-- Every unselected item is in the result once, with its value, and they keep their order among themselves.
-- A function that changes nothing gives back the original list.
-- Everything that the function returns is in the result once, in order, and in the place of its own group that the policy gives it, or in a traced call, that the rules above do. Nothing else is there.
-- If a group's leads never go backward, each of its outputs that has a lead is in its lead's own place.
-- A traced result's sources are exactly those that the function named, and an unselected item's is its own place.
-- A traced function that only rearranges, naming each item as its own source, is never refused, and gets the items and origins that a strict `apply` gives.
-- `:first` and `:last` close or grow just the places at that end, and with `:evenly` no two places differ by more than one item.
-- The function is given each group's items once, in order, and isn't run again after it fails or is refused.
-- `apply` fails exactly when the function does or a policy refuses some group's length. A refusal names the first such group.
-- `apply_traced` fails exactly when the function does, a source is bad, or a place would close or grow that may not. A `TraceFailure` has the first such group, and the reason that the table above gives.
-- Each origin is true of its item, and `numbered` pairs every item with its own position.
+These rules are proved for calls that end, on lists of Int, with keys that are Int or Text. Your function may fail, or keep state as a shuffle does. [Where the proofs stop](#where-the-proofs-stop) has the exceptions.
+
+**Selecting**
 - Groups never overlap, and each group of a nested selection lies within one group of the outer one.
-- `matching` keeps every item that passes, and keeps any other exactly if it's within the counts of one in its own group that passed. With both counts 0 or less, it keeps just those that pass.
-- `range` selects exactly the items that it should. Neither it nor `matching` splits, renames or reorders groups.
+- Of the items already selected, `matching` keeps just those that pass, and their neighbours in the same group. With both counts 0 or less, it keeps just those that pass.
+- `range` keeps just each group's items from `start` up to but not including `end`. Neither it nor `matching` splits, renames or reorders groups.
 - `group_by` leaves no item out, and two items of a group stay together exactly if they have the same key. The new groups follow the order of the outer ones, and then of their first items.
-- A group's `keys` are true: `select` gives it none, and each `group_by` adds the text of its items' key.
-- Nothing in the package panics, unless a range breaks `0 <= start <= end` or memory runs out. So a program that says `must not panic` can use it, and only has to prove its own code, including its ranges and closures.
+- A group starts with no `keys`, and each `group_by` adds the text of its first item's key.
+- `numbered` pairs every item with its own position.
+
+**Both `apply` and `apply_traced`**
+- Every unselected item is in the result once, with its value, and they keep their order among themselves.
+- Your function is given each group's items once, in order, and isn't run again after it fails or is refused.
+- Everything that it returns is in the result once, in order, and in its own group's places. The result has only those outputs and the unselected items.
+- Each origin is true of its item.
+- A function that changes nothing gives back the original list. That's proved for `part => part`, and for any traced function that returns each item in turn as its own source.
+
+**`apply`**
+- Each output goes where the policy says. `:first` and `:last` close or grow just the places at that end. With `:evenly`, no two places of a group differ by more than one item.
+- It fails exactly when your function does or a policy refuses some group's length. A refusal names the first such group.
+
+**`apply_traced`**
+- Each output goes where [the rules above](#where-outputs-go) say. If a group's leads never go backward, each of its outputs that has a lead is in its lead's own place.
+- The result's sources are exactly those that your function named, and an unselected item's only source is its own place.
+- A function that only rearranges, naming each item as its own source, is never refused, and gets the items and origins that a strict `apply` gives.
+- It fails exactly when your function does, a source is bad, or a place would close or grow that may not. A `TraceFailure` has the first such group, and the reason that [the table above](#when-a-traced-call-fails) gives.
+
+**Panics**
+- Nothing in the package panics, unless a range breaks `0 <= start <= end` or memory runs out. A range's bounds are checked at run time, unless your program proves them.
 
 proved.stet and the .stet files in proofs/ have the proofs that aren't beside the code.
 
 ### Where the proofs stop
-They're for calls that end, on lists of Int, with keys that are Int or Text. Your function may keep state, as a shuffle does, or fail. So may a test or a key, but if one of those keeps state, it's only tested that the selected items, the groups and their names follow its answers. That a function which changes nothing gives back the list is proved for `part => part`, and for any traced function that returns each item in turn, naming itself.
+The proofs of which items are selected, and how they're grouped and named, need a test or a key whose answer depends on the item alone. It may fail, but it can't keep state or use a port, such as the clock. Ones that keep state are only tested.
 
 These are only tested too:
+- That a `LengthMismatch` or a `TraceFailure` from a call inside your function ends the outer call, and passes through unchanged. The proofs only cover failures of your own types.
 - That a test or a key is asked once about each item, in order. tests/model.tests compares those calls, and whole results, with a slow model, using closures that keep state and functions that fail. tests/traced_model.tests has a model of the traced call.
 - A failure's message, for either call. tests/message.tests checks that it's one line, and reads the exact keys back from it, for generated keys and for every character.
 - Other types of item and key, the defaults of `before`, `after`, `end`, `close`, `grow`, `may_close` and `may_grow`, and that time grows in proportion to the list, whatever the counts. These have examples.
-- That another project can be released under `must not panic`. test/must-not-panic.sh releases one.
+- That a program which says `must not panic` can use the package, and only has to prove its own code, including its ranges and closures. test/must-not-panic.sh releases one.
 - That `range` is the only function that asks anything of its caller, which the proof about panics relies on. test/interface.sh lists what another project can call.
-
-A range's bounds are checked at run time, unless your program proves them.

@@ -1,7 +1,9 @@
 // Checks that a call's memory depends on what the function returns, and not on how long those lists
 // once were.
+import random
 import tasks
 import weave { Output, Selection }
+import ./model { Caller, Steps, Stopped, selected }
 
 // Fails the test if the work ever holds more than this many bytes.
 fn with_memory<R: Copy + Owned, E: Copy>(bytes: Int, work: concurrent fn() -> R fails E) -> R
@@ -65,4 +67,84 @@ test "a call that's refused at its last group takes little memory" {
   })
 
   expect message == `group "1999" has 1 item, but the function returned 0`
+}
+
+// Each run of the closures below leaves this many bytes of spare room in what it returns. Their
+// lists are short, so the limit has space for one run's room, and not for two.
+const room = 1_000_000
+const one_run_limit = room * 3 / 2
+
+const rows: List<Int> = List.filled_by(60, place => place * 7 % 12)
+
+fn with_room(take list: List<Int>, bytes: Int) -> List<Int> {
+  list.reserve_exact(bytes / 8)
+  list
+}
+
+// From no items to twice as many as the function was given. Now and then it fails.
+fn any_items(edit generator: random.Rng, part: [Int]) -> List<Int> {
+  if generator.below(40) == 0 { fail Stopped { part } }
+  List.filled_by(generator.below(2 * part.size + 1), _ => generator.below(100))
+}
+
+// The room goes to the list of outputs, or to any one output's sources.
+fn any_outputs(edit generator: random.Rng, part: [Int], bytes: Int) -> List<Output<Int>> {
+  var outputs = any_items(edit generator, part).map(item => Output {
+    item,
+    sources: List.filled_by(generator.below(3), _ => generator.below(part.size)),
+  })
+
+  if edit outputs.get(generator.below(2 * outputs.size + 1)) is some(output) {
+    output.sources = with_room(output.sources, bytes)
+  } else {
+    outputs.reserve_exact(bytes / 32)
+  }
+
+  outputs
+}
+
+// Makes a call twice and keeps both results, so that any room which a result holds counts too.
+fn results_of_two<R: Owned, E>(
+  steps: Steps,
+  seed: u64,
+  call: fn(Selection<Int>, edit random.Rng) -> R fails E,
+) -> List<R?> {
+  var caller = Caller { generator: random.new(seed) }
+  selection = selected(rows, steps, edit caller)
+  List.filled_by(2, _ => some(call(selection, edit caller.generator)) catch _ { none })
+}
+
+// The call stays under the limit, and ends just as it does when it's told to leave no room.
+fn expect_room_is_freed<R: Copy + Owned + Equal, E>(
+  steps: Steps,
+  seed: u64,
+  call: concurrent fn(Selection<Int>, edit random.Rng, Int) -> R fails E,
+) {
+  results = [0, room].map(bytes => with_memory(one_run_limit, () => {
+    results_of_two(
+      steps,
+      seed,
+      (selection, edit generator) => call(selection, edit generator, bytes),
+    )
+  }))
+
+  expect results[0] == results[1]
+}
+
+test "apply holds the spare room of one run at most" (steps: Steps, seed: u64) {
+  expect_room_is_freed(steps, seed, (selection, edit generator, bytes) => {
+    selection.apply(part => with_room(any_items(edit generator, part), bytes), :evenly, :evenly)
+  })
+}
+
+test "a traced call holds the spare room of one run at most" (steps: Steps, seed: u64) {
+  expect_room_is_freed(steps, seed, (selection, edit generator, bytes) => {
+    selection.apply_traced(part => any_outputs(edit generator, part, bytes), true, true)
+  })
+}
+
+test "grouping holds the spare room of one key at most" (steps: Steps, seed: u64) {
+  expect_room_is_freed(steps, seed, (selection, edit generator, bytes) => {
+    selection.group_by(_ => with_room([generator.below(9)], bytes)).groups
+  })
 }

@@ -101,6 +101,7 @@ fn in_place_order(shares: [Share?]) -> List<Origin> {
   claim is_in_order(result)
 
   var origins = List<Origin>()
+  origins.reserve(shares.size)
   for place, entry in shares {
     // So far it has just the origins of the earlier places.
     invariant every origin: Origin {

@@ -274,13 +274,16 @@ pub fn Selection.apply<T: Copy, E>(
       identical(outputs, returned[..done]) and fits == fits_due[..done]
     }
 
-    output = transform(group.places.map(place => @items[place]))
+    var output = transform(group.places.map(place => @items[place]))
     prove if always_answers { identical(output, returned[done]) }
     chosen = if output.size < group.places.size { close } else { grow }
     if chosen == :refuse and output.size != group.places.size {
       fail LengthMismatch { group, returned: output.size }
     }
 
+    // A list keeps its room when items are removed, and that would add up over the groups. The last
+    // one's can't, so a call with one group needn't move its output.
+    if done + 1 < @groups.size { output.shrink_to_fit() }
     fits.push(Fit { count: output.size, policy: chosen })
     outputs.push(output)
   }

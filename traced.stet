@@ -63,7 +63,10 @@ pub fn Selection.apply_traced<T: Copy, E>(
         and is_acceptable(@groups[number], outputs[number], may_close, may_grow)
     }
 
-    answer = transform(group.places.map(place => @items[place]))
+    var answer = transform(group.places.map(place => @items[place]))
+
+    // As in apply, only the last group's lists keep their spare room.
+    if done + 1 < @groups.size { free_spare_room(edit answer) }
     placements.push(place_answer(group, answer, may_close, may_grow))
     outputs.push(answer)
   }
@@ -81,6 +84,13 @@ pub fn Selection.apply_traced<T: Copy, E>(
   })
 
   Traced { items, origins, groups: @groups, sources }
+}
+
+fn free_spare_room<T>(edit outputs: List<Output<T>>) {
+  claim identical(outputs, old outputs)
+
+  outputs.shrink_to_fit()
+  for edit output in outputs { output.sources.shrink_to_fit() }
 }
 
 // Shares a group's outputs among its places, unless it has a reason not to.

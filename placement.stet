@@ -28,6 +28,7 @@ pub fn place_outputs(take leads: List<Int?>, place_count: Size) -> Placement {
   claim result.leads == old leads
 
   var is_open = List.filled(place_count, false), run_starts = List<Size>()
+  run_starts.reserve(place_count)
   for output, lead in leads {
     invariant run_starts == with_new_leads(leads, output)
     invariant every rank in 0..place_count { is_open[rank] == leads_any(leads, output, rank) }
@@ -38,7 +39,9 @@ pub fn place_outputs(take leads: List<Int?>, place_count: Size) -> Placement {
     }
   }
 
-  var bounds: List<Size> = [0], placed_runs = 0
+  var bounds = List<Size>(), placed_runs = 0
+  bounds.reserve(place_count + 1)
+  bounds.push(0)
   for rank in 0..place_count {
     invariant bounds.size == rank + 1
     invariant placed_runs == open_ranks(leads, rank).size

@@ -63,32 +63,40 @@ pub fn Selection.apply_traced<T: Copy, E>(
         and is_acceptable(@groups[number], outputs[number], may_close, may_grow)
     }
 
-    var answer = transform(group.places.map(place => @items[place]))
-
-    // As in apply, only the last group's lists keep their spare room.
-    if done + 1 < @groups.size { free_spare_room(edit answer) }
-    placements.push(place_answer(group, answer, may_close, may_grow))
-    outputs.push(answer)
+    outputs.push(transform(group.places.map(place => @items[place])))
+    free_spare_room(edit outputs[done], is_last: done + 1 == @groups.size)
+    placements.push(place_answer(group, outputs[done], may_close, may_grow))
   }
 
   origins = lay_out_by_leads(@items.size, @groups, placements)
-  items = origins.map(origin => match origin {
-    :kept(place) => @items[place]
-    :made(_, group, output) => outputs[group][output].item
-  })
 
-  sources: List<List<Size>> = origins.map(origin => match origin {
-    :kept(place) => [place]
-    :made(_, group, output) =>
-      outputs[group][output].sources.map(source => @groups[group].places[source])
-  })
+  // The outputs are scattered in memory, so one pass over them is faster than two.
+  var items = List<T>(), sources = List<List<Size>>()
+  items.reserve(origins.size)
+  sources.reserve(origins.size)
+  for origin in origins {
+    match origin {
+      :kept(place) => {
+        items.push(@items[place])
+        sources.push([place])
+      }
+      :made(_, group, number) => {
+        output = outputs[group][number]
+        items.push(output.item)
+        sources.push(output.sources.map(source => @groups[group].places[source]))
+      }
+    }
+  }
 
   Traced { items, origins, groups: @groups, sources }
 }
 
-fn free_spare_room<T>(edit outputs: List<Output<T>>) {
+// As in apply, only the last group's lists keep their spare room. With that test in the caller, the
+// indexes there would keep their guards.
+fn free_spare_room<T>(edit outputs: List<Output<T>>, is_last: Bool) {
   claim identical(outputs, old outputs)
 
+  if is_last { return }
   outputs.shrink_to_fit()
   for edit output in outputs { output.sources.shrink_to_fit() }
 }

@@ -21,6 +21,7 @@
 14. A traced function that only rearranges, naming each item as its own source, gets the items and origins that `apply` gives.
 15. Every item that passes my test is selected, and any other selected item is within my counts of one that passed.
 16. With both counts 0, a test selects just the items that pass it.
+17. Beyond one run of my function, a call's memory grows in proportion to my list and to what my function returned, however long those lists once were. That goes for an output's sources too. What an item holds inside itself is my own affair.
 
 ## Other rules
 - Groups come in the order in which their keys first appear, and nested groups follow their outer group's order. Narrowing a selection doesn't reorder them.

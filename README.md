@@ -29,7 +29,7 @@ expect woven.origins[6] == :kept(place: 5)
 | `.apply(function, close, grow)` | Runs the function once on each group, and returns the new `items`, their `origins` and the `groups`. |
 | `.apply_traced(function, may_close, may_grow)` | The same, for a function that names each output's sources. It also returns their places, as `sources`. |
 
-Chain these in any order to nest them. A selection can be kept and used again, and the original list never changes. No group is empty, so if nothing is selected the function isn't run. If your test, key or function fails, the call fails in the same way. Time and memory grow in proportion to the list and the output, including its `groups`. Each group has its own copy of the text of all its keys, so keep a key short if you split its group many ways.
+Chain these in any order to nest them. A selection can be kept and used again, and the original list never changes. No group is empty, so if nothing is selected the function isn't run. If your test, key or function fails, the call fails in the same way.
 
 ## Neighbours
 Give `matching` a count `before` or `after`, and each item that passes brings along that many of the items directly before or after it, whether or not they pass.
@@ -113,7 +113,7 @@ expect report.sources == [[0, 2, 4], [1, 3]]
 
 demo/traced.stet has a longer playlist and report: `stet run demo/traced.stet`.
 
-The result is a `Traced`, whose `items`, `origins` and `groups` mean what they do for `apply`. `sources[i]` has the sources of `items[i]` as places in the original list, in the order named, repeats included. An unselected item's only source is its own place. Time and memory grow in proportion to the list, the outputs and their sources.
+The result is a `Traced`, whose `items`, `origins` and `groups` mean what they do for `apply`. `sources[i]` has the sources of `items[i]` as places in the original list, in the order named, repeats included. An unselected item's only source is its own place.
 
 ### Where outputs go
 Within each group:
@@ -133,6 +133,13 @@ A place *closes* if it gets no output, and *grows* if it gets several. Neither i
 | `:would_grow(place)` | The same, if it would grow. | `the selection would grow place 0` |
 
 A bad source fails the call whatever you allowed, and within a group it comes before a refusal. The message names the group as a `LengthMismatch` does. Your function's own failure passes through unchanged, even if it's from an inner `apply` or `apply_traced`.
+
+## Time and memory
+Beyond what your function uses, time and memory grow in proportion to the list and the output. That includes the result's `groups`, and a traced call's sources.
+
+- Your function's own memory counts for one group at a time. After that, only what it returned counts, however long those lists once were. So it may copy a large catalog and `retain` one entry, whether for its outputs or for an output's sources.
+- What an item holds inside itself is your own affair. If an item is or has a list or a text with spare room, the call may keep that room for every group. Call `shrink_to_fit` on such a list, or `copy` the item, before you return it.
+- Each group has its own copy of the text of all its keys, so keep a key short if you split its group many ways.
 
 ## What's proved
 These rules are proved for calls that end, on lists of Int, with keys that are Int or Text. Your function may fail, or keep state as a shuffle does. [Where the proofs stop](#where-the-proofs-stop) has the exceptions.
@@ -175,5 +182,6 @@ These are only tested too:
 - That a test or a key is asked once about each item, in order. tests/model.tests compares those calls, and whole results, with a slow model, using closures that keep state and functions that fail. tests/traced_model.tests has a model of the traced call.
 - A failure's message, for either call. tests/message.tests checks that it's one line, and reads the exact keys back from it, for generated keys and for every character.
 - Other types of item and key, the defaults of `before`, `after`, `end`, `close`, `grow`, `may_close` and `may_grow`, and that time grows in proportion to the list, whatever the counts. These have examples.
+- That memory doesn't depend on how long your function's lists once were. tests/memory.tests runs both calls under a memory limit, with spare room in their outputs and sources, and `group_by` with spare room in its keys.
 - That a program which says `must not panic` can use the package, and only has to prove its own code, including its ranges and closures. test/must-not-panic.sh releases one.
 - That `range` is the only function that asks anything of its caller, which the proof about panics relies on. test/interface.sh lists what another project can call.

@@ -1,9 +1,5 @@
 # Notes
 
-## Open questions about the spec
-- **Should a match in a nested selection bring a neighbour that the outer one left out?** It doesn't. The ticket has each match bring the items directly before and after it, but rule 6 forbids that here, and the ticket doesn't change rule 6. The item still counts toward the distance. So on `a b X c`, `range(2)` and then 1 on each side selects just `X c`.
-- **Should a match bring a neighbour from another group?** It doesn't, since working on them together would mix two groups, against rule 6. The neighbour could be selected in its own group instead, but then one customer's disputed payment would have the function change another customer's row. A caller who wants that can match first, and group afterward.
-
 ## Rules that must always hold
 1. Items that I didn't select keep their values and their order among themselves.
 2. A function that changes nothing gives me back my original list.

@@ -51,6 +51,19 @@ demo/neighbours.stet drops a song with its introduction, and refunds a payment w
 
 Distance is counted in places of the original list, even in a nested selection. There, **a match only brings neighbours from its own group.** An item that an earlier step left out, or put in another group, counts toward the distance but isn't brought along. To bring neighbours whatever their keys, call `matching` before `group_by`.
 
+To reach a customer's own next row, however far away it is, group by customer and select again inside your function. The list there has just that customer's rows, so distance is counted among them:
+
+```stet
+// Refund a disputed row and that customer's next one.
+rows: List<(Text, Text)> = [("ann", "disputed"), ("bo", "train"), ("ann", "fee")]
+statement = weave.select(rows).group_by(row => row.0).apply(own_rows => {
+  disputed = weave.select(own_rows).matching(row => row.1 == "disputed", after: 1)
+  disputed.apply(part => part.map(row => (copy row.0, copy "refunded"))).items
+})
+
+expect statement.items == [("ann", "refunded"), ("bo", "train"), ("ann", "refunded")]
+```
+
 ## When lengths differ
 The output goes into its group's places in order. `close` says what happens if it's shorter, and `grow` if it's longer. Here the dots of `a.b.c.d.e` are replaced by digits:
 

@@ -72,3 +72,14 @@ test "a match and its neighbours" {
   expect near.groups[0].places == [1, 2, 3, 4]
   expect near.apply(part => part.reversed()).items == "adcXbe".char_list()
 }
+
+test "a customer's own next row" {
+  // Refund a disputed row and that customer's next one.
+  rows: List<(Text, Text)> = [("ann", "disputed"), ("bo", "train"), ("ann", "fee")]
+  statement = weave.select(rows).group_by(row => row.0).apply(own_rows => {
+    disputed = weave.select(own_rows).matching(row => row.1 == "disputed", after: 1)
+    disputed.apply(part => part.map(row => (copy row.0, copy "refunded"))).items
+  })
+
+  expect statement.items == [("ann", "refunded"), ("bo", "train"), ("ann", "refunded")]
+}

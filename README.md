@@ -154,6 +154,18 @@ Beyond what your function uses, time and memory grow in proportion to the list a
 - What an item holds inside itself is your own affair. If an item is or has a list or a text with spare room, the call may keep that room for every group. Call `shrink_to_fit` on such a list, or `copy` the item, before you return it.
 - Each group has its own copy of the text of all its keys, so keep a key short if you split its group many ways.
 
+## Other languages
+The package is for Stet callers, and some of its types can't be exported. An `export fn` of yours that fails with a `LengthMismatch` or a `TraceFailure`, or takes a `Policy`, is refused for Python, Rust and Go. Catch the failure, and fail with a type of your own instead:
+
+```stet
+pub data Refused { message: Text }
+
+export fn with_evens_replaced(numbers: [Int], others: [Int]) -> List<Int> fails Refused {
+  evens = weave.select(numbers).matching(n => n % 2 == 0)
+  evens.apply(_ => others).items catch mismatch { fail Refused { message: "{mismatch}" } }
+}
+```
+
 ## What's proved
 These rules are proved for calls that end, on lists of Int, with keys that are Int or Text. Your function may fail, or keep state as a shuffle does. [Where the proofs stop](#where-the-proofs-stop) has the exceptions.
 

@@ -83,3 +83,18 @@ test "a customer's own next row" {
 
   expect statement.items == [("ann", "refunded"), ("bo", "train"), ("ann", "refunded")]
 }
+
+pub data Refused { message: Text }
+
+// README.md says `export fn`, which a .tests file can't.
+fn with_evens_replaced(numbers: [Int], others: [Int]) -> List<Int> fails Refused {
+  evens = weave.select(numbers).matching(n => n % 2 == 0)
+  evens.apply(_ => others).items catch mismatch { fail Refused { message: "{mismatch}" } }
+}
+
+test "a caller can fail with a type of its own" {
+  expect with_evens_replaced([1, 2, 3], [8]) == [1, 8, 3]
+  expect with_evens_replaced([1, 2, 3], []) fails Refused {
+    message: "the selection has 1 item, but the function returned 0",
+  }
+}

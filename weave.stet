@@ -281,8 +281,8 @@ pub fn Selection.apply<T: Copy, E>(
       fail LengthMismatch { group, returned: output.size }
     }
 
-    // A list keeps its room when items are removed, and that would add up over the groups. The last
-    // one's can't, so a call with one group needn't move its output.
+    // A list keeps its room when items are removed, and that would add up over the groups. Freeing
+    // it moves the items, so the last group's is left alone, to keep a call with one group fast.
     if done + 1 < @groups.size { output.shrink_to_fit() }
     fits.push(Fit { count: output.size, policy: chosen })
     outputs.push(output)

@@ -137,7 +137,7 @@ Within each group:
 So if your leads never go backward, each output that has a lead is in its lead's own place.
 
 ### When a traced call fails
-A place *closes* if it gets no output, and *grows* if it gets several. Neither is allowed unless you pass `may_close: true` or `may_grow: true`, even if the group's length is unchanged. The first group that fails ends the call, with a `TraceFailure` that has the `group` and a `reason`:
+A place *closes* if it gets no output, and *grows* if it gets several. Neither is allowed unless you pass `may_close: true` or `may_grow: true`, even if the group's length is unchanged. A place that gets just one output does neither, even if it isn't open, so a strict call may replace a group's only item by an output with no sources. The first group that fails ends the call, with a `TraceFailure` that has the `group` and a `reason`:
 
 | `reason` | What it names | How the failure prints |
 |-|-|-|

@@ -1,3 +1,6 @@
+import sim
+import tasks
+
 fn is_even(number: Int) -> Bool { number % 2 == 0 }
 
 data Stopped {}
@@ -285,3 +288,58 @@ test "a mismatch from a call inside the function is about the part that it was g
     select(part).matching(sale => sale.amount < 0).apply(_ => []).items
   }, close: :last) fails LengthMismatch { group: Group { keys: [], places: [1] }, returned: 0 }
 }
+
+test "narrowing keeps the groups in order, though it takes the first one's first item" {
+  numbers = [1, 2, 3, 4]
+  var calls = List<List<Int>>()
+  woven = select(numbers).group_by(n => n % 2).matching(n => n > 1).apply(part => {
+    calls.push(part)
+    part.reversed()
+  })
+
+  expect calls == [[3], [2, 4]]
+  expect woven.items == [1, 4, 3, 2]
+  expect woven.origins[1] == :made(place: 1, group: 1, output: 0)
+}
+
+test "one group can close evenly while another grows evenly" {
+  letters = "aAbBcC".char_list()
+  woven = select(letters)
+    .group_by(letter => letter is 'a'..='z')
+    .apply(part => {
+      if part[0] == 'a' { "12".char_list() } else { "34567".char_list() }
+    }, close: :evenly, grow: :evenly)
+
+  expect woven.items == "1342567".char_list()
+  places = woven.origins.map(origin => match origin {
+    :kept(place) | :made(place, _, _) => place
+  })
+
+  expect places == [0, 1, 1, 2, 3, 3, 5]
+}
+
+test "an inner key is asked group by group, and isn't asked again once it fails" {
+  var asked = List<Int>()
+  expect select([1, 2, 3, 4]).group_by(n => n % 2).group_by(n => {
+    asked.push(n)
+    if n == 2 { fail Stopped {} }
+    n
+  }) fails Stopped {}
+
+  expect asked == [1, 3, 2]
+}
+
+fn groups_between(start: Int, end: Int) -> List<Group> {
+  select([1, 2, 3, 4]).range(start, end).groups
+}
+
+test "a range panics if it goes backward or starts below 0" {
+  (start, end) = each((3, 2), (-1, 2))
+  sim.allow_panics(1)
+  expect tasks.isolated(() => groups_between(start, end)) fails tasks.StopReport {
+    reason: :panic,
+    ..,
+  }
+}
+
+test "an empty range at the end of the list has no groups" { expect groups_between(4, 4) == [] }

@@ -87,6 +87,13 @@ test "neighbours are grouped like any other item" {
   expect grouped.apply(part => part.reversed()).items == [1, 31, 6, 5, 2, 4, 3, 20]
 }
 
+test "a range counts neighbours like any other item, across separate stretches" {
+  letters = "abXcdYe".char_list()
+  middle = weave.select(letters).matching(is_capital, before: 1, after: 1).range(1, 4)
+  expect places_of(middle) == [[2, 3, 4]]
+  expect middle.apply(part => part.reversed()).items == "abdcXYe".char_list()
+}
+
 test "a traced function can merge a match with its neighbours" {
   letters = "abXcd".char_list()
   near = weave.select(letters).matching(is_capital, before: 1, after: 1)

@@ -91,6 +91,15 @@ test "closing and growing are allowed separately, even if the length is unchange
   expect edited(playlist, answer) == "a a X Y c"
 }
 
+test "an output with no sources doesn't keep the first place from closing" {
+  playlist = "a X b"
+  answer = "p[] b[1]"
+  expect edited(playlist, answer, false, false) == "the selection would close place 0"
+  expect edited(playlist, answer, may_grow: false) == "the selection would grow place 2"
+  expect edited(playlist, answer) == "X p b"
+  expect edit_playlist(playlist, answer).sources == [[1], [], [2]]
+}
+
 test "a refusal names the earliest offending place, whether it closes or grows" {
   expect edited("X a b c", "c[2] c[2]", false, false) == "the selection would close place 1"
   expect edited("X a b c", "b[1] b[1] a[0] a[0]", false, false)
@@ -199,6 +208,25 @@ test "the first group that fails ends a traced call" {
 
   expect call_count == 1
   expect "{failure}" == `group "ann" would close place 2`
+}
+
+test "a nested group's refusal has both keys, and comes before the next outer group is run" {
+  rows: List<(Text, Int)> = [("ann", 2026), ("bo", 2026), ("ann", 2027), ("ann", 2027)]
+  var calls = List<List<(Text, Int)>>(), message = ""
+  _ = weave.select(rows).group_by(row => row.0).group_by(row => row.1).apply_traced(part => {
+    calls.push(part)
+    var outputs = themselves(part)
+    if part.size > 1 {
+      outputs.push(Output { item: (copy "total", part[0].1), sources: [] })
+    }
+
+    outputs
+  }) catch failure {
+    message = "{failure}"
+  }
+
+  expect message == `group "ann" / "2027" would grow place 3`
+  expect calls == [[("ann", 2026)], [("ann", 2027), ("ann", 2027)]]
 }
 
 test "sources are numbered within a narrowed group" {

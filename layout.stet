@@ -1,93 +1,114 @@
 // Works out where everything goes in the result. That depends on lengths and leads alone, so it
 // sees no items.
 import ./grouping { Group, are_sound, is_selected, lie_below }
-import ./placement { Placement, rank_by_leads }
+import ./placement { Placement, ranks_by_leads }
 import ./policy { Policy, outputs_before, rank_for }
 
 pub type Origin = kept(place: Size) | made(place: Size, group: Size, output: Size)
 
+// How a group's outputs are shared among its places, which is all that differs between the two
+// calls' layouts. apply has a Fit for each group, and apply_traced a Placement. One type that
+// could hold either would slow apply down by a fifth when the groups are small.
+pub trait Sharing {
+  output_count(self) -> Size
+
+  // Whether it can share the outputs among this group's places.
+  suits(self, group: Group) -> Bool
+
+  // How many outputs go in the group's places before number rank.
+  bound(self, group: Group, rank: Size) -> Size
+    require @suits(group) and group.places.size > 0 and rank <= group.places.size
+
+  // The rule that the bounds have to follow: for each output, the rank of the place that gets it.
+  spec ranks(self, place_count: Int) -> [Int]
+}
+
 // How many items the function returned for a group, and the policy that shares them out.
 pub data Fit { count: Size, policy: Policy }
 
-// Whether the policy accepts this many items for the group.
-pub fn Fit.suits(self, group: Group) -> Bool { @policy != :refuse or @count == group.places.size }
+pub Fit is Sharing {
+  fn output_count(self) -> Size { @count }
+
+  fn suits(self, group: Group) -> Bool { @policy != :refuse or @count == group.places.size }
+
+  fn bound(self, group: Group, rank: Size) -> Size {
+    outputs_before(@policy, group.places.size, @count, rank)
+  }
+
+  spec fn ranks(self, place_count: Int) -> [Int] {
+    range_list(0, @count).map(output => rank_for(@policy, place_count, @count, output))
+  }
+}
+
+pub Placement is Sharing {
+  fn output_count(self) -> Size { @leads.size }
+
+  fn suits(self, group: Group) -> Bool { @bounds.size == group.places.size + 1 }
+
+  fn bound(self, _group: Group, rank: Size) -> Size { @bounds[rank] }
+
+  spec fn ranks(self, place_count: Int) -> [Int] { ranks_by_leads(@leads, place_count) }
+}
 
 // The part of a group's output that goes in one of its places.
 data Share { group: Size, start: Size, end: Size }
 
-// Returns the origin of each item of the result, for a list of this size and a fit for each group.
-pub fn lay_out(size: Size, groups: [Group], fits: [Fit]) -> List<Origin> {
-  require fits.size == groups.size and lie_below(groups, size)
-  require every number in 0..groups.size { fits[number].suits(groups[number]) }
-  claim result.all(origin => is_in_range(origin, size, fits))
+// These two return the origin of each item of the result, and only their types differ. One generic
+// function would leave the package with unproved guards, since a guard can't rely on what `suits`
+// says of a type that isn't known. Programs that say `must not panic` need it to have none.
+//
+// Their `are_sound` isn't a `proved require`, since each program that uses the package would then
+// have to prove it for its own closures, and couldn't for one that keeps state.
 
-  // This condition isn't a `proved require`, since each program that uses the package would then
-  // have to prove it for its own closures, and couldn't for one that keeps state.
-  claim if are_sound(groups, size) { is_layout(result, size, groups, fits) }
+pub fn lay_out_by_policy(size: Size, groups: [Group], sharings: [Fit]) -> List<Origin> {
+  require sharings.size == groups.size and lie_below(groups, size)
+  require every number in 0..groups.size { sharings[number].suits(groups[number]) }
+  claim result.all(origin => is_in_range(origin, size, sharings))
+  claim if are_sound(groups, size) { is_layout(result, size, groups, ranks_of(groups, sharings)) }
 
-  in_place_order(share_out(size, groups, fits))
+  in_place_order(share_out(size, groups, sharings))
 }
 
-// Returns the share of each place, or none if it isn't selected.
-fn share_out(size: Size, groups: [Group], fits: [Fit]) -> List<Share?> {
-  require fits.size == groups.size and lie_below(groups, size)
-  require every number in 0..groups.size { fits[number].suits(groups[number]) }
-  claim result.size == size and result.all(entry => has_real_outputs(entry, fits))
+pub fn lay_out_by_leads(size: Size, groups: [Group], sharings: [Placement]) -> List<Origin> {
+  require sharings.size == groups.size and lie_below(groups, size)
+  require every number in 0..groups.size { sharings[number].suits(groups[number]) }
+  claim result.all(origin => is_in_range(origin, size, sharings))
+  claim if are_sound(groups, size) { is_layout(result, size, groups, ranks_of(groups, sharings)) }
+
+  in_place_order(share_out(size, groups, sharings))
+}
+
+// Returns the share of each place, or none if it isn't selected. It's inline so that its guards are
+// proved in the two functions above, where the type is known.
+inline fn share_out<S: Sharing>(size: Size, groups: [Group], sharings: [S]) -> List<Share?> {
+  require sharings.size == groups.size and lie_below(groups, size)
+  require every number in 0..groups.size { sharings[number].suits(groups[number]) }
+
+  spec ranks = ranks_of(groups, sharings)
+
+  claim result.size == size and result.all(entry => has_real_outputs(entry, sharings))
   claim only_selected_have_shares(result, groups)
-  claim if are_sound(groups, size) { are_shared_out(result, groups, fits, groups.size) }
+  claim if are_sound(groups, size) { are_shared_out(result, groups, ranks, groups.size) }
 
   var shares = List<Share?>.filled(size, none)
   for number, group in groups {
-    fit = fits[number]
+    // This one, here and below, is what proves the indexes in apply and apply_traced.
+    invariant shares.size == size and shares.all(entry => has_real_outputs(entry, sharings))
+
+    sharing = sharings[number]
     for rank, place in group.places {
+      invariant shares.size == size and shares.all(entry => has_real_outputs(entry, sharings))
       invariant if are_sound(groups, size) {
-        are_shared_out(shares, groups, fits, number) and every done in 0..rank {
-          is_share(shares[group.places[done]], number, group, fit, done)
+        are_shared_out(shares, groups, ranks, number) and every done in 0..rank {
+          is_share(shares[group.places[done]], number, ranks[number], done)
         }
       }
 
       shares[place] = Share {
         group: number,
-        start: outputs_before(fit.policy, group.places.size, fit.count, rank),
-        end: outputs_before(fit.policy, group.places.size, fit.count, rank + 1),
+        start: sharing.bound(group, rank),
+        end: sharing.bound(group, rank + 1),
       }
-    }
-  }
-
-  shares
-}
-
-// Like lay_out, for a traced call. A Fit that could hold a placement would serve for both, but it
-// slows apply down by a fifth when the groups are small.
-pub fn lay_out_by_leads(size: Size, groups: [Group], placements: [Placement]) -> List<Origin> {
-  require placements.size == groups.size and lie_below(groups, size)
-  require every number in 0..groups.size { placements[number].suits(groups[number]) }
-  claim result.all(origin => is_in_placed_range(origin, size, placements))
-  claim if are_sound(groups, size) {
-    is_layout_by_leads(result, size, groups, placements.map(placed => placed.leads))
-  }
-
-  in_place_order(share_out_by_leads(size, groups, placements))
-}
-
-fn share_out_by_leads(size: Size, groups: [Group], placements: [Placement]) -> List<Share?> {
-  require placements.size == groups.size and lie_below(groups, size)
-  require every number in 0..groups.size { placements[number].suits(groups[number]) }
-  claim result.size == size and result.all(entry => has_placed_outputs(entry, placements))
-  claim only_selected_have_shares(result, groups)
-  claim if are_sound(groups, size) { are_placed(result, groups, placements, groups.size) }
-
-  var shares = List<Share?>.filled(size, none)
-  for number, group in groups {
-    bounds = placements[number].bounds
-    for rank, place in group.places {
-      invariant if are_sound(groups, size) {
-        are_placed(shares, groups, placements, number) and every done in 0..rank {
-          is_placed_share(shares[group.places[done]], number, group, placements[number].leads, done)
-        }
-      }
-
-      shares[place] = Share { group: number, start: bounds[rank], end: bounds[rank + 1] }
     }
   }
 
@@ -125,74 +146,50 @@ fn in_place_order(shares: [Share?]) -> List<Origin> {
   origins
 }
 
-fn has_real_outputs(entry: Share?, fits: [Fit]) -> Bool {
-  share = entry else return true
-  share.group < fits.size and share.end <= fits[share.group].count
-}
-
-// Whether there's such an item or output.
-fn is_in_range(origin: Origin, size: Size, fits: [Fit]) -> Bool {
+fn is_listed(origin: Origin, shares: [Share?]) -> Bool {
   match origin {
-    :kept(place) => place < size
-    :made(_, group, output) => group < fits.size and output < fits[group].count
+    :kept(place) => place < shares.size and shares[place] is none
+    :made(place, group, output) => place < shares.size
+      and shares[place] is some(share)
+      and share.group == group
+      and share.start <= output < share.end
   }
 }
 
-fn has_placed_outputs(entry: Share?, placements: [Placement]) -> Bool {
+fn has_real_outputs<S: Sharing>(entry: Share?, sharings: [S]) -> Bool {
   share = entry else return true
-  share.group < placements.size and share.end <= placements[share.group].leads.size
+  share.group < sharings.size and share.end <= sharings[share.group].output_count()
 }
 
-fn is_in_placed_range(origin: Origin, size: Size, placements: [Placement]) -> Bool {
+// Whether there's such an item or output.
+fn is_in_range<S: Sharing>(origin: Origin, size: Size, sharings: [S]) -> Bool {
   match origin {
     :kept(place) => place < size
-    :made(_, group, output) => group < placements.size and output < placements[group].leads.size
+    :made(_, group, output) => group < sharings.size and output < sharings[group].output_count()
   }
 }
 
 // The one right layout: it has just the origins that belong, and has them in order.
-pub spec fn is_layout(origins: [Origin], size: Int, groups: [Group], fits: [Fit]) -> Bool {
-  (every origin: Origin { origins.has(origin) == belongs(origin, size, groups, fits) })
+// `ranks[group][output]` is the rank, within its group, of the place that an output has to go in.
+pub spec fn is_layout(origins: [Origin], size: Int, groups: [Group], ranks: [[Int]]) -> Bool {
+  (every origin: Origin { origins.has(origin) == belongs(origin, size, groups, ranks) })
     and is_in_order(origins)
 }
 
-// An unselected item belongs in its own place, and an output in the place that the policy gives it.
-pub spec fn belongs(origin: Origin, size: Int, groups: [Group], fits: [Fit]) -> Bool {
+// An unselected item belongs in its own place, and an output in the place that has its rank.
+spec fn belongs(origin: Origin, size: Int, groups: [Group], ranks: [[Int]]) -> Bool {
   match origin {
     :kept(place) => place < size and not is_selected(groups, place)
     :made(place, group, output) => {
-      if group >= groups.size or group >= fits.size { return false }
-      places = groups[group].places
-      fit = fits[group]
-      output < fit.count
-        and places.get(rank_for(fit.policy, places.size, fit.count, output)) == place
+      if group >= groups.size or group >= ranks.size { return false }
+      output < ranks[group].size and groups[group].places.get(ranks[group][output]) == place
     }
   }
 }
 
-// The same two rules for a traced call, given the leads of each group's outputs.
-
-pub spec fn is_layout_by_leads(
-  origins: [Origin],
-  size: Int,
-  groups: [Group],
-  leads: [[Int?]],
-) -> Bool {
-  (every origin: Origin {
-    origins.has(origin) == belongs_by_leads(origin, size, groups, leads)
-  }) and is_in_order(origins)
-}
-
-pub spec fn belongs_by_leads(origin: Origin, size: Int, groups: [Group], leads: [[Int?]]) -> Bool {
-  match origin {
-    :kept(place) => place < size and not is_selected(groups, place)
-    :made(place, group, output) => {
-      if group >= groups.size or group >= leads.size { return false }
-      places = groups[group].places
-      output < leads[group].size
-        and places.get(rank_by_leads(leads[group], places.size, output)) == place
-    }
-  }
+pub spec fn ranks_of<S: Sharing>(groups: [Group], sharings: [S]) -> [[Int]] {
+  range_list(0, min(groups.size, sharings.size))
+    .map(number => sharings[number].ranks(groups[number].places.size))
 }
 
 // The order is strict, so no origin is there twice.
@@ -221,54 +218,20 @@ spec fn only_selected_have_shares(shares: [Share?], groups: [Group]) -> Bool {
 }
 
 // Whether every place of the first few groups has its share.
-spec fn are_shared_out(shares: [Share?], groups: [Group], fits: [Fit], count: Int) -> Bool {
+spec fn are_shared_out(shares: [Share?], groups: [Group], ranks: [[Int]], count: Int) -> Bool {
   every number in 0..count {
     every rank, place in groups[number].places {
-      is_share(shares[place], number, groups[number], fits[number], rank)
+      is_share(shares[place], number, ranks[number], rank)
     }
   }
 }
 
-spec fn is_share(entry: Share?, number: Int, group: Group, fit: Fit, rank: Int) -> Bool {
+// The share has just those of its group's outputs that have this rank.
+spec fn is_share(entry: Share?, number: Int, ranks: [Int], rank: Int) -> Bool {
   entry is some(share)
     and share.group == number
-    and share.end <= fit.count
-    and every output in 0..fit.count {
-      (share.start <= output < share.end)
-        == (rank_for(fit.policy, group.places.size, fit.count, output) == rank)
+    and share.end <= ranks.size
+    and every output in 0..ranks.size {
+      (share.start <= output < share.end) == (ranks[output] == rank)
     }
-}
-
-spec fn are_placed(shares: [Share?], groups: [Group], placements: [Placement], count: Int) -> Bool {
-  every number in 0..count {
-    every rank, place in groups[number].places {
-      is_placed_share(shares[place], number, groups[number], placements[number].leads, rank)
-    }
-  }
-}
-
-spec fn is_placed_share(
-  entry: Share?,
-  number: Int,
-  group: Group,
-  leads: [Int?],
-  rank: Int,
-) -> Bool {
-  entry is some(share)
-    and share.group == number
-    and share.end <= leads.size
-    and every output in 0..leads.size {
-      (share.start <= output < share.end)
-        == (rank_by_leads(leads, group.places.size, output) == rank)
-    }
-}
-
-fn is_listed(origin: Origin, shares: [Share?]) -> Bool {
-  match origin {
-    :kept(place) => place < shares.size and shares[place] is none
-    :made(place, group, output) => place < shares.size
-      and shares[place] is some(share)
-      and share.group == group
-      and share.start <= output < share.end
-  }
 }

@@ -2,14 +2,10 @@
 // leads alone. A lead is the rank of an output's first source, or none if it has no sources.
 part proofs/placement
 
-import ./grouping { Group }
-
 // The place with a given rank gets the outputs from `bounds[rank]` up to `bounds[rank + 1]`.
 pub type Placement { pub readonly leads: List<Int?>, pub readonly bounds: List<Size> }
   where bounds.all(bound => bound <= leads.size)
   claim every rank, bound in @bounds { is_bound(bound, @leads, @bounds.size - 1, rank) }
-
-pub fn Placement.suits(self, group: Group) -> Bool { @bounds.size == group.places.size + 1 }
 
 // How many outputs go in the place with this rank.
 pub fn Placement.count_in(self, rank: Size) -> Int {
@@ -76,6 +72,10 @@ pub spec fn rank_by_leads(leads: [Int?], place_count: Int, output: Int) -> Int {
 
   taken = with_new_leads(leads, output + 1).size
   open_ranks(leads, place_count).get(max(taken - 1, 0)) else 0
+}
+
+pub spec fn ranks_by_leads(leads: [Int?], place_count: Int) -> [Int] {
+  range_list(0, leads.size).map(output => rank_by_leads(leads, place_count, output))
 }
 
 pub spec fn closes(leads: [Int?], place_count: Int, rank: Int) -> Bool {

@@ -4,8 +4,8 @@ must not panic
 part proofs/traced
 
 import ./grouping { Group, is_selected }
-import ./layout { Origin, is_in_order, is_layout, is_layout_by_leads, place_of }
-import ./placement { rank_by_leads, rearranged_in_place, rising_leads_stay }
+import ./layout { Origin, is_in_order, is_layout, place_of, ranks_of }
+import ./placement { rank_by_leads, ranks_by_leads, rearranged_in_place, rising_leads_stay }
 import ./policy { Policy, outputs_before }
 import ./weave {
   LengthMismatch, Output, Selection, TraceFailure, Traced, Woven, are_accepted, first_sources,
@@ -169,7 +169,7 @@ pub fn apply_in_turn(
 
   // Every unselected item and every output is there once, in the place that the policy gives it.
   claim if succeeds {
-    is_layout(result.origins, selection.items.size, groups, fits_due)
+    is_layout(result.origins, selection.items.size, groups, ranks_of(groups, fits_due))
   }
 
   // The origins are true.

@@ -14,7 +14,7 @@ import ./grouping {
   add_group, add_one_key, are_sound, is_near, is_selected, is_split_by_key, keep_keys, keep_order,
   follow_first_items, lie_below, narrows,
 }
-import ./layout { Fit, is_layout, lay_out, lay_out_by_leads }
+import ./layout { Fit, Sharing, is_layout, lay_out_by_leads, lay_out_by_policy, ranks_of }
 import ./placement { Placement, closes, grows, place_outputs }
 import ./policy
 
@@ -243,7 +243,9 @@ pub fn Selection.apply<T: Copy, E>(
   }
 
   // Every unselected item and every output is there once, in the place that the policy gives it.
-  claim if succeeds { is_layout(result.origins, @items.size, @groups, fits_due) }
+  claim if succeeds {
+    is_layout(result.origins, @items.size, @groups, ranks_of(@groups, fits_due))
+  }
 
   // The origins are true.
   claim if succeeds {
@@ -288,7 +290,7 @@ pub fn Selection.apply<T: Copy, E>(
     outputs.push(output)
   }
 
-  origins = lay_out(@items.size, @groups, fits)
+  origins = lay_out_by_policy(@items.size, @groups, fits)
   items = origins.map(origin => match origin {
     :kept(place) => @items[place]
     :made(_, group, output) => outputs[group][output]

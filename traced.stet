@@ -25,18 +25,6 @@ pub type TraceReason =
   | would_close(place: Size)
   | would_grow(place: Size)
 
-TraceFailure is Shown {
-  fn text(self) -> Text {
-    name = name_of(@group)
-    match @reason {
-      :bad_source(output, source) =>
-        "{name} has {item_count(@group)}, but output {output} names item {source}"
-      :would_close(place) => "{name} would close place {place}"
-      :would_grow(place) => "{name} would grow place {place}"
-    }
-  }
-}
-
 // Like apply, but transform names the sources of each output, and their leads decide which of the
 // group's places they go in. Unless `may_close` or `may_grow` allows otherwise, each place has to
 // get just one output. The first failure ends the call.

@@ -70,18 +70,15 @@ pub fn Selection.apply<T: Copy, E>(
       identical(outputs, returned[..done]) and fits == fits_due[..done]
     }
 
-    var output = transform(group.places.map(place => @items[place]))
+    output = transform(group.places.map(place => @items[place]))
     prove if always_answers { identical(output, returned[done]) }
     chosen = if output.size < group.places.size { close } else { grow }
     if chosen == :refuse and output.size != group.places.size {
       fail LengthMismatch { group, returned: output.size }
     }
 
-    // A list keeps its room when items are removed, and that would add up over the groups. Freeing
-    // it moves the items, so the last group's is left alone, to keep a call with one group fast.
-    if done + 1 < @groups.size { output.shrink_to_fit() }
     fits.push(Fit { count: output.size, policy: chosen })
-    outputs.push(output)
+    store_answer(edit outputs, output, @groups.size, (edit _) => {})
   }
 
   origins = lay_out_by_policy(@items.size, @groups, fits)

@@ -51,8 +51,13 @@ pub fn Selection.apply_traced<T: Copy, E>(
         and is_acceptable(@groups[number], outputs[number], may_close, may_grow)
     }
 
-    outputs.push(transform(group.places.map(place => @items[place])))
-    free_spare_room(edit outputs[done], is_last: done + 1 == @groups.size)
+    answer = transform(group.places.map(place => @items[place]))
+    store_answer(
+      edit outputs,
+      answer,
+      @groups.size,
+      (edit output) => output.sources.shrink_to_fit(),
+    )
     placements.push(place_answer(group, outputs[done], may_close, may_grow))
   }
 
@@ -77,16 +82,6 @@ pub fn Selection.apply_traced<T: Copy, E>(
   }
 
   Traced { items, origins, groups: @groups, sources }
-}
-
-// As in apply, only the last group's lists keep their spare room. With that test in the caller, the
-// indexes there would keep their guards.
-fn free_spare_room<T>(edit outputs: List<Output<T>>, is_last: Bool) {
-  claim identical(outputs, old outputs)
-
-  if is_last { return }
-  outputs.shrink_to_fit()
-  for edit output in outputs { output.sources.shrink_to_fit() }
 }
 
 // Shares a group's outputs among its places, unless it has a reason not to.

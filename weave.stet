@@ -18,6 +18,7 @@ import ./grouping {
 import ./layout { Fit, Sharing, is_layout, lay_out_by_leads, lay_out_by_policy, ranks_of }
 import ./placement { Placement, closes, grows, place_outputs }
 import ./policy
+import ./spare_room { store_answer }
 
 // Which of a group's places close or grow: :first, :last, :evenly, or :refuse to fail instead.
 pub type Policy = policy.Policy

@@ -197,7 +197,7 @@ These rules are proved for calls that end, on lists of Int, with keys that are I
 **Panics**
 - Nothing in the package panics, unless a range breaks `0 <= start <= end` or memory runs out. A range's bounds are checked at run time, unless your program proves them.
 
-proved.stet and the .stet files in proofs/ have the proofs that aren't beside the code.
+proofs/ has the proofs that aren't beside the code, and proved.stet is their root.
 
 ### Where the proofs stop
 The proofs of which items are selected, and how they're grouped and named, need a test or a key whose answer depends on the item alone. It may fail, but it can't keep state or use a port, such as the clock. Ones that keep state are only tested.

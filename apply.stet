@@ -18,8 +18,8 @@ pub fn Selection.apply<T: Copy, E>(
   close: Policy = :refuse,
   grow: Policy = :refuse,
 ) -> Woven<T> fails LengthMismatch | E {
-  // These claims are about a function whose answer depends on its input alone. proved.stet has them
-  // for one that keeps state.
+  // These claims are about a function whose answer depends on its input alone. apply_in_turn, in
+  // proofs/apply_promises.stet, has them for one that keeps state.
   spec always_answers = every group in @groups {
     transform(group.places.map(place => @items[place])) succeeds
   }

@@ -1,6 +1,6 @@
 // Decides how a group's outputs are shared among its places in a traced call. That depends on their
 // leads alone. A lead is the rank of an output's first source, or none if it has no sources.
-part proofs/placement
+part proofs/lead_lemmas
 
 // The place with a given rank gets the outputs from `bounds[rank]` up to `bounds[rank + 1]`.
 pub type Placement { pub readonly leads: List<Int?>, pub readonly bounds: List<Size> }

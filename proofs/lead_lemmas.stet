@@ -1,4 +1,5 @@
-// Lemmas about where outputs go.
+// Lemmas about where leads put their outputs. Unlike the other files here, this is a part of
+// placement.stet, whose own proofs use it.
 part of placement
 
 // The leads of the first few outputs are all below a limit.

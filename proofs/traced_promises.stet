@@ -85,7 +85,7 @@ spec fn are_acceptable(
 }
 
 // These promises don't mention the rule for where outputs go.
-pub fn trace(
+pub fn trace_harmless(
   selection: Selection<Int>,
   answers: TracedAnswers,
   may_close: Bool,
@@ -190,17 +190,6 @@ pub fn agrees_with_apply(
   woven = apply_in_turn(selection, untraced, :refuse, :refuse, edit given)
   proof have_one_order(traced.origins, woven.origins)
   traced.origins == woven.origins and traced.items == woven.items
-}
-
-// The same origins can only be put in order in one way.
-proof fn have_one_order(these: [Origin], those: [Origin]) {
-  require is_in_order(these) and is_in_order(those)
-  require every origin: Origin { these.has(origin) == those.has(origin) }
-
-  claim these == those
-
-  prove if these.size < those.size { these.has(those[these.size]) }
-  prove if those.size < these.size { those.has(these[those.size]) }
 }
 
 pub fn trace_unchanged(

@@ -2,7 +2,7 @@
 // sees no items.
 import ./grouping { Group, are_sound, is_selected, lie_below }
 import ./placement { Placement, ranks_by_leads }
-import ./policy { Policy, outputs_before, rank_for }
+import ./policy { Policy, outputs_before, ranks_by_policy }
 
 pub type Origin = kept(place: Size) | made(place: Size, group: Size, output: Size)
 
@@ -35,9 +35,7 @@ pub Fit is Sharing {
     outputs_before(@policy, group.places.size, @count, rank)
   }
 
-  spec fn ranks(self, place_count: Int) -> [Int] {
-    range_list(0, @count).map(output => rank_for(@policy, place_count, @count, output))
-  }
+  spec fn ranks(self, place_count: Int) -> [Int] { ranks_by_policy(@policy, place_count, @count) }
 }
 
 pub Placement is Sharing {

@@ -40,10 +40,7 @@ pub fn apply_by_table(
   claim if succeeds { does_no_harm(result.items, result.origins, selection) }
 
   woven = selection.apply(part => answers.get(part) else part, close, grow)
-  prove every place in 0..selection.items.size {
-    is_selected(selection.groups, place) or woven.origins.has(:kept(place))
-  }
-
+  proof keeps_the_rest(woven.origins, selection)
   woven
 }
 
@@ -110,10 +107,7 @@ pub fn apply_in_turn(
     answers.get(given.size - 1) else fail Stopped {}
   }, close, grow)
 
-  prove every place in 0..selection.items.size {
-    is_selected(selection.groups, place) or woven.origins.has(:kept(place))
-  }
-
+  proof keeps_the_rest(woven.origins, selection)
   woven
 }
 
@@ -121,19 +115,6 @@ pub fn apply_unchanged(selection: Selection<Int>, close: Policy, grow: Policy) -
   claim succeeds and result == selection.items
 
   woven = selection.apply(part => part, close, grow)
-  prove every place in 0..selection.items.size {
-    is_selected(selection.groups, place) or woven.origins.has(:kept(place))
-  }
-
-  prove every number, group in selection.groups {
-    every rank, place in group.places { woven.origins.has(:made(place, number, rank)) }
-  }
-
-  prove every place in 0..selection.items.size {
-    any origin in woven.origins { place_of(origin) == place }
-  }
-
-  proof counts_up(woven.origins.map(place_of), selection.items.size)
-  prove every at, origin in woven.origins { woven.items[at] == selection.items[place_of(origin)] }
+  proof is_the_original(woven.items, woven.origins, selection)
   woven.items
 }

@@ -33,6 +33,43 @@ spec fn keep_their_order(earlier: Origin, later: Origin) -> Bool {
   }
 }
 
+// Every unselected place has its kept origin. A layout says so of any origin, but the prover only
+// tries those that something mentions, so this restates it for each place.
+proof fn keeps_the_rest(origins: [Origin], selection: Selection<Int>) {
+  require every origin: Origin {
+    if origin is :kept(place) and place < selection.items.size {
+      is_selected(selection.groups, place) or origins.has(origin)
+    }
+  }
+
+  claim every place in 0..selection.items.size {
+    is_selected(selection.groups, place) or origins.has(:kept(place))
+  }
+}
+
+// If each group's outputs are its own items, one to a place, the result is the original list.
+proof fn is_the_original(items: [Int], origins: [Origin], selection: Selection<Int>) {
+  spec groups = selection.groups
+  spec size = selection.items.size
+
+  require is_layout(origins, size, groups, groups.map(group => range_list(0, group.places.size)))
+  require items.size == origins.size
+  require every at, origin in origins { items[at] == selection.items[place_of(origin)] }
+
+  claim items == selection.items
+
+  keeps_the_rest(origins, selection)
+  prove every number, group in groups {
+    every rank, place in group.places { origins.has(:made(place, number, rank)) }
+  }
+
+  prove every place in 0..size {
+    any origin in origins { place_of(origin) == place }
+  }
+
+  counts_up(origins.map(place_of), size)
+}
+
 // Rising numbers that cover a range, and nothing else, are that range.
 proof fn counts_up(numbers: [Int], size: Int) {
   require size >= 0

@@ -115,10 +115,7 @@ pub fn trace_harmless(
 
   var given = List<List<Int>>()
   traced = trace_in_turn(selection, answers, may_close, may_grow, edit given)
-  prove every place in 0..selection.items.size {
-    is_selected(groups, place) or traced.origins.has(:kept(place))
-  }
-
+  proof keeps_the_rest(traced.origins, selection)
   prove every number, group in groups, output in 0..answers[number].size {
     if never_go_back(answers[number]) and answers[number][output].sources.get(0) is some(lead) {
       rank_by_leads(first_sources(answers[number]), group.places.size, output) == lead
@@ -208,19 +205,6 @@ pub fn trace_unchanged(
   claim succeeds and result == selection.items
 
   traced = trace_rearranged(selection, answers, may_close, may_grow)
-  prove every place in 0..selection.items.size {
-    is_selected(selection.groups, place) or traced.origins.has(:kept(place))
-  }
-
-  prove every number, group in selection.groups {
-    every rank, place in group.places { traced.origins.has(:made(place, number, rank)) }
-  }
-
-  prove every place in 0..selection.items.size {
-    any origin in traced.origins { place_of(origin) == place }
-  }
-
-  proof counts_up(traced.origins.map(place_of), selection.items.size)
-  prove every at, origin in traced.origins { traced.items[at] == selection.items[place_of(origin)] }
+  proof is_the_original(traced.items, traced.origins, selection)
   traced.items
 }

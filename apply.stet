@@ -37,9 +37,7 @@ pub fn Selection.apply<T: Copy, E>(
   }
 
   // Every unselected item and every output is there once, in the place that the policy gives it.
-  claim if succeeds {
-    is_layout(result.origins, @items.size, @groups, ranks_of(@groups, fits_due))
-  }
+  claim if succeeds { is_layout(result.origins, @items.size, @groups, fits_due) }
 
   // The origins are true.
   claim if succeeds {

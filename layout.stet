@@ -1,32 +1,36 @@
 // Works out where everything goes in the result. That depends on lengths and leads alone, so it
 // sees no items.
 import ./grouping { Group, are_sound, is_selected, lie_below }
-import ./placement { Placement, ranks_by_leads }
-import ./policy { Policy, outputs_before, ranks_by_policy }
+import ./placement { Placement, rank_by_leads }
+import ./policy { Policy, outputs_before, rank_for }
 
 pub type Origin = kept(place: Size) | made(place: Size, group: Size, output: Size)
+
+// Where a group's outputs have to go. It's apart from Sharing so that a claim can state a rule from
+// the function's answers alone, without the bounds that the code works out.
+pub trait Rule {
+  output_count(self) -> Size
+
+  // The rank of the place that has to get this output.
+  spec rank_of(self, group: Group, output: Int) -> Int
+}
 
 // How a group's outputs are shared among its places, which is all that differs between the two
 // calls' layouts. apply has a Fit for each group, and apply_traced a Placement. One type that
 // could hold either would slow apply down by a fifth when the groups are small.
-pub trait Sharing {
-  output_count(self) -> Size
-
+pub trait Sharing: Rule {
   // Whether it can share the outputs among this group's places.
   suits(self, group: Group) -> Bool
 
   // How many outputs go in the group's places before number rank.
   bound(self, group: Group, rank: Size) -> Size
     require @suits(group) and group.places.size > 0 and rank <= group.places.size
-
-  // The rule that the bounds have to follow: for each output, the rank of the place that gets it.
-  spec ranks(self, place_count: Int) -> [Int]
 }
 
 // How many items the function returned for a group, and the policy that shares them out.
 pub data Fit { count: Size, policy: Policy }
 
-pub Fit is Sharing {
+pub Fit is Rule, Sharing {
   fn output_count(self) -> Size { @count }
 
   fn suits(self, group: Group) -> Bool { @policy != :refuse or @count == group.places.size }
@@ -35,17 +39,21 @@ pub Fit is Sharing {
     outputs_before(@policy, group.places.size, @count, rank)
   }
 
-  spec fn ranks(self, place_count: Int) -> [Int] { ranks_by_policy(@policy, place_count, @count) }
+  spec fn rank_of(self, group: Group, output: Int) -> Int {
+    rank_for(@policy, group.places.size, @count, output)
+  }
 }
 
-pub Placement is Sharing {
+pub Placement is Rule, Sharing {
   fn output_count(self) -> Size { @leads.size }
 
   fn suits(self, group: Group) -> Bool { @bounds.size == group.places.size + 1 }
 
   fn bound(self, _group: Group, rank: Size) -> Size { @bounds[rank] }
 
-  spec fn ranks(self, place_count: Int) -> [Int] { ranks_by_leads(@leads, place_count) }
+  spec fn rank_of(self, group: Group, output: Int) -> Int {
+    rank_by_leads(@leads, group.places.size, output)
+  }
 }
 
 // The part of a group's output that goes in one of its places.
@@ -62,7 +70,7 @@ pub fn lay_out_by_policy(size: Size, groups: [Group], sharings: [Fit]) -> List<O
   require sharings.size == groups.size and lie_below(groups, size)
   require every number in 0..groups.size { sharings[number].suits(groups[number]) }
   claim result.all(origin => is_in_range(origin, size, sharings))
-  claim if are_sound(groups, size) { is_layout(result, size, groups, ranks_of(groups, sharings)) }
+  claim if are_sound(groups, size) { is_layout(result, size, groups, sharings) }
 
   in_place_order(share_out(size, groups, sharings))
 }
@@ -71,7 +79,7 @@ pub fn lay_out_by_leads(size: Size, groups: [Group], sharings: [Placement]) -> L
   require sharings.size == groups.size and lie_below(groups, size)
   require every number in 0..groups.size { sharings[number].suits(groups[number]) }
   claim result.all(origin => is_in_range(origin, size, sharings))
-  claim if are_sound(groups, size) { is_layout(result, size, groups, ranks_of(groups, sharings)) }
+  claim if are_sound(groups, size) { is_layout(result, size, groups, sharings) }
 
   in_place_order(share_out(size, groups, sharings))
 }
@@ -81,12 +89,9 @@ pub fn lay_out_by_leads(size: Size, groups: [Group], sharings: [Placement]) -> L
 inline fn share_out<S: Sharing>(size: Size, groups: [Group], sharings: [S]) -> List<Share?> {
   require sharings.size == groups.size and lie_below(groups, size)
   require every number in 0..groups.size { sharings[number].suits(groups[number]) }
-
-  spec ranks = ranks_of(groups, sharings)
-
   claim result.size == size and result.all(entry => has_real_outputs(entry, sharings))
   claim only_selected_have_shares(result, groups)
-  claim if are_sound(groups, size) { are_shared_out(result, groups, ranks, groups.size) }
+  claim if are_sound(groups, size) { are_shared_out(result, groups, sharings, groups.size) }
 
   var shares = List<Share?>.filled(size, none)
   for number, group in groups {
@@ -97,8 +102,8 @@ inline fn share_out<S: Sharing>(size: Size, groups: [Group], sharings: [S]) -> L
     for rank, place in group.places {
       invariant shares.size == size and shares.all(entry => has_real_outputs(entry, sharings))
       invariant if are_sound(groups, size) {
-        are_shared_out(shares, groups, ranks, number) and every done in 0..rank {
-          is_share(shares[group.places[done]], number, ranks[number], done)
+        are_shared_out(shares, groups, sharings, number) and every done in 0..rank {
+          is_share(shares[group.places[done]], number, group, sharing, done)
         }
       }
 
@@ -168,26 +173,21 @@ fn is_in_range<S: Sharing>(origin: Origin, size: Size, sharings: [S]) -> Bool {
 }
 
 // The one right layout: it has just the origins that belong, and has them in order.
-// `ranks[group][output]` is the rank, within its group, of the place that an output has to go in.
-pub spec fn is_layout(origins: [Origin], size: Int, groups: [Group], ranks: [[Int]]) -> Bool {
-  (every origin: Origin { origins.has(origin) == belongs(origin, size, groups, ranks) })
+pub spec fn is_layout<R: Rule>(origins: [Origin], size: Int, groups: [Group], rules: [R]) -> Bool {
+  (every origin: Origin { origins.has(origin) == belongs(origin, size, groups, rules) })
     and is_in_order(origins)
 }
 
-// An unselected item belongs in its own place, and an output in the place that has its rank.
-spec fn belongs(origin: Origin, size: Int, groups: [Group], ranks: [[Int]]) -> Bool {
+// An unselected item belongs in its own place, and an output in the place that its rule gives it.
+spec fn belongs<R: Rule>(origin: Origin, size: Int, groups: [Group], rules: [R]) -> Bool {
   match origin {
     :kept(place) => place < size and not is_selected(groups, place)
     :made(place, group, output) => {
-      if group >= groups.size or group >= ranks.size { return false }
-      output < ranks[group].size and groups[group].places.get(ranks[group][output]) == place
+      if group >= groups.size or group >= rules.size { return false }
+      output < rules[group].output_count()
+        and groups[group].places.get(rules[group].rank_of(groups[group], output)) == place
     }
   }
-}
-
-pub spec fn ranks_of<S: Sharing>(groups: [Group], sharings: [S]) -> [[Int]] {
-  range_list(0, min(groups.size, sharings.size))
-    .map(number => sharings[number].ranks(groups[number].places.size))
 }
 
 // The order is strict, so no origin is there twice.
@@ -216,20 +216,20 @@ spec fn only_selected_have_shares(shares: [Share?], groups: [Group]) -> Bool {
 }
 
 // Whether every place of the first few groups has its share.
-spec fn are_shared_out(shares: [Share?], groups: [Group], ranks: [[Int]], count: Int) -> Bool {
+spec fn are_shared_out<R: Rule>(shares: [Share?], groups: [Group], rules: [R], count: Int) -> Bool {
   every number in 0..count {
     every rank, place in groups[number].places {
-      is_share(shares[place], number, ranks[number], rank)
+      is_share(shares[place], number, groups[number], rules[number], rank)
     }
   }
 }
 
-// The share has just those of its group's outputs that have this rank.
-spec fn is_share(entry: Share?, number: Int, ranks: [Int], rank: Int) -> Bool {
+// The share has just those of its group's outputs that the rule gives this rank.
+spec fn is_share<R: Rule>(entry: Share?, number: Int, group: Group, rule: R, rank: Int) -> Bool {
   entry is some(share)
     and share.group == number
-    and share.end <= ranks.size
-    and every output in 0..ranks.size {
-      (share.start <= output < share.end) == (ranks[output] == rank)
+    and share.end <= rule.output_count()
+    and every output in 0..rule.output_count() {
+      (share.start <= output < share.end) == (rule.rank_of(group, output) == rank)
     }
 }

@@ -74,10 +74,6 @@ pub spec fn rank_by_leads(leads: [Int?], place_count: Int, output: Int) -> Int {
   open_ranks(leads, place_count).get(max(taken - 1, 0)) else 0
 }
 
-pub spec fn ranks_by_leads(leads: [Int?], place_count: Int) -> [Int] {
-  range_list(0, leads.size).map(output => rank_by_leads(leads, place_count, output))
-}
-
 pub spec fn closes(leads: [Int?], place_count: Int, rank: Int) -> Bool {
   every output in 0..leads.size { rank_by_leads(leads, place_count, output) != rank }
 }

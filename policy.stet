@@ -39,10 +39,6 @@ pub spec fn rank_for(policy: Policy, place_count: Int, output_count: Int, output
   }
 }
 
-pub spec fn ranks_by_policy(policy: Policy, place_count: Int, output_count: Int) -> [Int] {
-  range_list(0, output_count).map(output => rank_for(policy, place_count, output_count, output))
-}
-
 // A later output never goes in an earlier place.
 pub proof fn ranks_rise(
   policy: Policy,

@@ -13,8 +13,8 @@ part proofs/selecting_promises, proofs/apply_promises, proofs/traced_promises
 part proofs/result_lemmas
 
 import ./grouping { Group, is_selected }
-import ./layout { Origin, is_in_order, is_layout, place_of, ranks_of }
-import ./placement { rank_by_leads, ranks_by_leads, rearranged_in_place, rising_leads_stay }
+import ./layout { Origin, Rule, is_in_order, is_layout, place_of }
+import ./placement { rank_by_leads, rearranged_in_place, rising_leads_stay }
 import ./policy { Policy, outputs_before }
 import ./weave {
   LengthMismatch, Output, Selection, TraceFailure, Traced, Woven, are_accepted, first_sources,

@@ -15,7 +15,7 @@ import ./grouping {
   add_group, add_one_key, are_sound, is_near, is_selected, is_split_by_key, keep_keys, keep_order,
   follow_first_items, lie_below, narrows,
 }
-import ./layout { Fit, Sharing, is_layout, lay_out_by_leads, lay_out_by_policy, ranks_of }
+import ./layout { Fit, Rule, Sharing, is_layout, lay_out_by_leads, lay_out_by_policy }
 import ./placement { Placement, closes, grows, place_outputs }
 import ./policy
 import ./spare_room { store_answer }

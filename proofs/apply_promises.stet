@@ -76,7 +76,7 @@ pub fn apply_in_turn(
 
   // Every unselected item and every output is there once, in the place that the policy gives it.
   claim if succeeds {
-    is_layout(result.origins, selection.items.size, groups, ranks_of(groups, fits_due))
+    is_layout(result.origins, selection.items.size, groups, fits_due)
   }
 
   // The origins are true.

@@ -52,7 +52,12 @@ proof fn is_the_original(items: [Int], origins: [Origin], selection: Selection<I
   spec groups = selection.groups
   spec size = selection.items.size
 
-  require is_layout(origins, size, groups, groups.map(group => range_list(0, group.places.size)))
+  require is_layout(
+    origins,
+    size,
+    groups,
+    groups.map(group => fit_for(group, group.places.size, :refuse, :refuse)),
+  )
   require items.size == origins.size
   require every at, origin in origins { items[at] == selection.items[place_of(origin)] }
 

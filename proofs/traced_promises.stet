@@ -4,6 +4,17 @@ part of proved
 // What the function returns on each call in turn. It fails when they run out.
 pub type TracedAnswers = List<List<Output<Int>>>
 
+// The rule for one group, stated from what the function returned for it.
+data Answer { outputs: List<Output<Int>> }
+
+Answer is Rule {
+  fn output_count(self) -> Size { @outputs.size }
+
+  spec fn rank_of(self, group: Group, output: Int) -> Int {
+    rank_by_leads(first_sources(@outputs), group.places.size, output)
+  }
+}
+
 // `given` records the argument of each call of the function.
 pub fn trace_in_turn(
   selection: Selection<Int>,
@@ -16,8 +27,6 @@ pub fn trace_in_turn(
 
   spec groups = selection.groups
   spec parts = groups.map(group => group.places.map(place => selection.items[place]))
-  spec ranks_due = range_list(0, groups.size)
-    .map(number => ranks_by_leads(first_sources(answers[number]), groups[number].places.size))
 
   // The function gets each group's items once and in order, until the call ends.
   claim given.is_prefix_of(parts) and if succeeds { given == parts }
@@ -26,7 +35,9 @@ pub fn trace_in_turn(
 
   // Every unselected item and every output is there once, in the place that the leads give it.
   claim if succeeds {
-    is_layout(result.origins, selection.items.size, groups, ranks_due)
+    is_layout(result.origins, selection.items.size, groups, answers.map(outputs => Answer {
+      outputs,
+    }))
   }
 
   // The origins and the sources are true.
@@ -146,8 +157,7 @@ pub fn trace_rearranged(
   spec fits_due = groups.map(group => fit_for(group, group.places.size, :refuse, :refuse))
 
   proved require only_rearrange(answers, selection.groups)
-  claim succeeds
-    and is_layout(result.origins, selection.items.size, groups, ranks_of(groups, fits_due))
+  claim succeeds and is_layout(result.origins, selection.items.size, groups, fits_due)
 
   prove every number, group in groups, output in 0..group.places.size {
     rank_by_leads(first_sources(answers[number]), group.places.size, output) == output

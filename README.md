@@ -204,7 +204,7 @@ The proofs of which items are selected, and how they're grouped and named, need 
 
 These are only tested too:
 - That a `LengthMismatch` or a `TraceFailure` from a call inside your function ends the outer call, and passes through unchanged. The proofs only cover failures of your own types.
-- That a test or a key is asked once about each item, in order. tests/model.tests compares those calls, and whole results, with a slow model, using closures that keep state and functions that fail. tests/traced_model.tests has a model of the traced call.
+- That a test or a key is asked once about each item, in order. tests/apply_model.tests compares those calls, and whole results, with a slow model, using closures that keep state and functions that fail. tests/traced_model.tests has a model of the traced call.
 - A failure's message, for either call. tests/message.tests checks that it's one line, and reads the exact keys back from it, for generated keys and for every character.
 - Other types of item and key, the defaults of `before`, `after`, `end`, `close`, `grow`, `may_close` and `may_grow`, and that time grows in proportion to the list, whatever the counts. These have examples.
 - That memory doesn't depend on how long your function's lists once were. tests/memory.tests runs both calls under a memory limit, with spare room in their outputs and sources, and `group_by` with spare room in its keys.

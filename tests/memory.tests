@@ -3,7 +3,7 @@
 import random
 import tasks
 import weave { Output, Selection }
-import ./model { Caller, Steps, Stopped, selected }
+import ./model_helpers { Caller, Steps, Stopped, longer, selected }
 
 // Fails the test if the work ever holds more than this many bytes.
 fn with_memory<R: Copy + Owned, E: Copy>(bytes: Int, work: concurrent fn() -> R fails E) -> R
@@ -74,8 +74,6 @@ test "a call that's refused at its last group takes little memory" {
 const room = 1_000_000
 const one_run_limit = room * 3 / 2
 
-const rows: List<Int> = List.filled_by(60, place => place * 7 % 12)
-
 fn with_room(take list: List<Int>, bytes: Int) -> List<Int> {
   list.reserve_exact(bytes / 8)
   list
@@ -110,7 +108,7 @@ fn results_of_two<R: Owned, E>(
   call: fn(Selection<Int>, edit random.Rng) -> R fails E,
 ) -> List<R?> {
   var caller = Caller { generator: random.new(seed) }
-  selection = selected(rows, steps, edit caller)
+  selection = selected(longer, steps, edit caller)
   List.filled_by(2, _ => some(call(selection, edit caller.generator)) catch _ { none })
 }
 

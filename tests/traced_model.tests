@@ -1,7 +1,8 @@
 // Compares the traced call with a slow model of its rules, and checks its promises.
 import random
 import weave { Group, Origin, Output, Selection, TraceFailure }
-import ./model { Caller, Small, Steps, Stopped, selected }
+import ./helpers { place_of }
+import ./model_helpers { Caller, Small, Steps, Stopped, ending_of, longer, selected }
 
 // Which sources the function names. It picks them by chance, so it keeps state.
 type Habit =
@@ -69,12 +70,6 @@ fn model_places(group: Group, outputs: [Output<Int>]) -> List<Size> {
 
 data Entry { item: Int, origin: Origin, sources: List<Size> }
 
-fn place_of(origin: Origin) -> Size {
-  match origin {
-    :kept(place) | :made(place, _, _) => place
-  }
-}
-
 // Gives every item a place, and sorts them by it.
 fn model_entries(
   selection: Selection<Int>,
@@ -134,17 +129,6 @@ fn real_entries(
   })
 }
 
-type Ending = returned(List<Entry>) | failed(TraceFailure) | stopped(Stopped)
-
-fn ending_of(call: fn() -> List<Entry> fails TraceFailure | Stopped) -> Ending {
-  Ending.returned(call()) catch problem {
-    match problem {
-      TraceFailure(failure) => :failed(failure)
-      Stopped(stopped) => :stopped(stopped)
-    }
-  }
-}
-
 fn expect_agreement(items: [Int], steps: Steps, habit: Habit, seed: u64) {
   var caller = Caller { generator: random.new(seed) }
   selection = selected(items, steps, edit caller)
@@ -167,9 +151,6 @@ test "any traced call agrees with the model" (
 ) {
   expect_agreement(items.map(n => n), steps, habit, seed)
 }
-
-// Generated lists are mostly short, and then little is left after a few steps.
-const longer: List<Int> = List.filled_by(60, place => place * 7 % 12)
 
 test "traced calls on a longer list agree with the model" (steps: Steps, seed: u64) {
   for habit in Habit.all {

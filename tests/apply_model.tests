@@ -1,20 +1,8 @@
-// Compares the package, as its users see it, with a slow model that shares none of its code.
+// Compares selecting and apply, as users see them, with a slow model that shares none of its code.
 import random
-import weave { Group, LengthMismatch, Origin, Policy }
-
-// With so few values, tests match often and keys collide.
-pub type Small = Int where 0 <= it <= 7
-
-pub type Step =
-  | at_least(Small)
-  | range(start: Small, count: Small)
-  | by_remainder(Small)
-  | kept_by_chance
-  | by_chance(Small)
-  | near_at_least(low: Small, before: Int, after: Int)
-  | near_by_chance(before: Small, after: Small)
-
-pub type Steps = List<Step> where it.size <= 4
+import weave { Group, LengthMismatch, Origin, Policy, Selection }
+import ./helpers { place_of }
+import ./model_helpers { Caller, Small, Step, Steps, Stopped, ending_of, selected }
 
 type Change =
   | unchanged
@@ -28,19 +16,8 @@ type Change =
   | resized_by_chance
   | stopped_by_chance
 
-pub data Stopped { part: List<Int> }
-
-// The state of a user's closures. The package and the model each get their own, so they only agree
-// if they make the same calls in the same order.
-pub data Caller { generator: random.Rng, asked: List<Int> = [], given: List<List<Int>> = [] }
-
-fn Caller.roll(edit self, item: Int, sides: Int) -> Int {
-  @asked.push(item)
-  @generator.below(sides)
-}
-
-fn Caller.changed(edit self, part: [Int], change: Change) -> List<Int> {
-  @given.push(part)
+fn answer(edit caller: Caller, part: [Int], change: Change) -> List<Int> {
+  caller.given.push(part)
   match change {
     :unchanged => part
     :reversed => part.reversed()
@@ -51,33 +28,13 @@ fn Caller.changed(edit self, part: [Int], change: Change) -> List<Int> {
     :resized(size) => List.filled_by(size, at => 100 * part[0] + at)
     :shuffled => {
       var order = copy part
-      @generator.shuffle(edit order)
+      caller.generator.shuffle(edit order)
       order
     }
     :resized_by_chance =>
-      List.filled_by(part.size - 1 + @generator.below(3), at => 100 * @given.size + at)
-    :stopped_by_chance => if @generator.below(3) == 0 { fail Stopped { part } } else { part }
+      List.filled_by(part.size - 1 + caller.generator.below(3), at => 100 * caller.given.size + at)
+    :stopped_by_chance => if caller.generator.below(3) == 0 { fail Stopped { part } } else { part }
   }
-}
-
-pub fn selected(items: [Int], steps: [Step], edit caller: Caller) -> weave.Selection<Int> {
-  from items
-
-  var selection = weave.select(items)
-  for step in steps {
-    selection = match step {
-      :at_least(low) => selection.matching(n => n >= low)
-      :range(start, count) => selection.range(start, start + count)
-      :by_remainder(divisor) => selection.group_by(n => n % (divisor + 1))
-      :kept_by_chance => selection.matching(n => caller.roll(n, 4) > 0)
-      :by_chance(most) => selection.group_by(n => caller.roll(n, most + 1))
-      :near_at_least(low, before, after) => selection.matching(n => n >= low, before, after)
-      :near_by_chance(before, after) =>
-        selection.matching(n => caller.roll(n, 6) == 0, before, after)
-    }
-  }
-
-  selection
 }
 
 // Takes each step inside every group that the one before it left.
@@ -92,32 +49,43 @@ fn model_groups(items: [Int], steps: [Step], edit caller: Caller) -> List<Group>
 }
 
 fn model_step(items: [Int], group: Group, step: Step, edit caller: Caller) -> List<Group> {
-  matches = group.places.filter(place => match step {
-    :near_at_least(low, _, _) => items[place] >= low
-    :near_by_chance(_, _) => caller.roll(items[place], 6) == 0
-    else => false
-  })
+  places = group.places
+  match step {
+    :at_least(low) => narrowed(group, places.filter(place => items[place] >= low))
+    :range(start, count) => narrowed(
+      group,
+      places.filter(place => start <= places.count(other => other < place) < start + count),
+    )
+    :by_remainder(divisor) => split(group, places.map(place => items[place] % (divisor + 1)))
+    :kept_by_chance => narrowed(group, places.filter(place => caller.roll(items[place], 4) > 0))
+    :by_chance(most) => split(group, places.map(place => caller.roll(items[place], most + 1)))
+    :near_at_least(low, before, after) =>
+      near(group, places.filter(place => items[place] >= low), before, after)
+    :near_by_chance(before, after) =>
+      near(group, places.filter(place => caller.roll(items[place], 6) == 0), before, after)
+  }
+}
 
+fn narrowed(group: Group, places: [Size]) -> List<Group> {
+  if places.is_empty() { [] } else { [Group { keys: group.keys, places }] }
+}
+
+// There's a key for each of the group's places.
+fn split(group: Group, keys: [Int]) -> List<Group> {
   var inner = List<Group>()
   for rank, place in group.places {
-    (is_selected, keys) = match step {
-      :at_least(low) => (items[place] >= low, group.keys)
-      :range(start, count) => (start <= rank < start + count, group.keys)
-      :by_remainder(divisor) => (true, group.keys + ["{items[place] % (divisor + 1)}"])
-      :kept_by_chance => (caller.roll(items[place], 4) > 0, group.keys)
-      :by_chance(most) => (true, group.keys + ["{caller.roll(items[place], most + 1)}"])
-      :near_at_least(_, before, after) => (model_is_near(place, matches, before, after), group.keys)
-      :near_by_chance(before, after) => (model_is_near(place, matches, before, after), group.keys)
-    }
-
-    if not is_selected { continue }
-    if not inner.any(other => other.keys == keys) { inner.push(Group { keys, places: [] }) }
+    name = group.keys + ["{keys[rank]}"]
+    if not inner.any(other => other.keys == name) { inner.push(Group { keys: name, places: [] }) }
     for edit other in inner {
-      if other.keys == keys { other.places.push(place) }
+      if other.keys == name { other.places.push(place) }
     }
   }
 
   inner
+}
+
+fn near(group: Group, matches: [Size], before: Int, after: Int) -> List<Group> {
+  narrowed(group, group.places.filter(place => model_is_near(place, matches, before, after)))
 }
 
 fn model_is_near(place: Size, matches: [Size], before: Int, after: Int) -> Bool {
@@ -135,10 +103,10 @@ fn model_rank(policy: Policy, place_count: Int, output_count: Int, output: Int) 
   }
 }
 
-data Entry { place: Int, item: Int, origin: Origin }
+data Entry { item: Int, origin: Origin }
 
 // Gives every item a place, and sorts them by it.
-fn model_apply(
+fn model_entries(
   items: [Int],
   groups: [Group],
   change: Change,
@@ -149,12 +117,12 @@ fn model_apply(
   var entries = List<Entry>()
   for place, item in items {
     if not groups.any(group => group.places.has(place)) {
-      entries.push(Entry { place, item, origin: :kept(place) })
+      entries.push(Entry { item, origin: :kept(place) })
     }
   }
 
   for number, group in groups {
-    outputs = caller.changed(group.places.map(place => items[place]), change)
+    outputs = answer(edit caller, group.places.map(place => items[place]), change)
     var policy = Policy.refuse
     if outputs.size != group.places.size {
       policy = if outputs.size > group.places.size { grow } else { close }
@@ -163,14 +131,25 @@ fn model_apply(
 
     for output, item in outputs {
       place = group.places[model_rank(policy, group.places.size, outputs.size, output)]
-      entries.push(Entry { place, item, origin: :made(place, number, output) })
+      entries.push(Entry { item, origin: :made(place, number, output) })
     }
   }
 
-  entries.sorted_by(entry => entry.place)
+  entries.sorted_by(entry => place_of(entry.origin))
 }
 
-type Ending = returned | refused(LengthMismatch) | stopped(Stopped)
+fn real_entries(
+  selection: Selection<Int>,
+  change: Change,
+  close: Policy,
+  grow: Policy,
+  edit caller: Caller,
+) -> List<Entry> {
+  woven = selection.apply(part => answer(edit caller, part, change), close, grow)
+  expect woven.groups == selection.groups
+  expect woven.origins.size == woven.items.size
+  List.filled_by(woven.items.size, at => Entry { item: woven.items[at], origin: woven.origins[at] })
+}
 
 fn expect_agreement(
   items: [Int],
@@ -186,31 +165,11 @@ fn expect_agreement(
   selection = selected(items, steps, edit caller)
   expect selection.groups == groups
 
-  var ending = Ending.returned, model_ending = Ending.returned
-  woven = selection.apply(part => caller.changed(part, change), close, grow) catch problem {
-    ending = match problem {
-      LengthMismatch(mismatch) => :refused(mismatch)
-      Stopped(stopped) => :stopped(stopped)
-    }
+  expect ending_of(() => real_entries(selection, change, close, grow, edit caller))
+    == ending_of(() => model_entries(items, groups, change, close, grow, edit model_caller))
 
-    weave.Woven<Int> { items: [], origins: [], groups }
-  }
-
-  entries = model_apply(items, groups, change, close, grow, edit model_caller) catch problem {
-    model_ending = match problem {
-      LengthMismatch(mismatch) => :refused(mismatch)
-      Stopped(stopped) => :stopped(stopped)
-    }
-
-    []
-  }
-
-  expect ending == model_ending
   expect caller.asked == model_caller.asked
   expect caller.given == model_caller.given
-  expect woven.items == entries.map(entry => entry.item)
-  expect woven.origins == entries.map(entry => entry.origin)
-  expect woven.groups == groups
 }
 
 test "any selection, function and policies agree with the model" (

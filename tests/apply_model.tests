@@ -1,8 +1,8 @@
 // Compares selecting and apply, as users see them, with a slow model that shares none of its code.
 import random
 import weave { Group, LengthMismatch, Origin, Policy, Selection }
-import ./helpers { place_of }
-import ./model_helpers { Caller, Small, Step, Steps, Stopped, ending_of, selected }
+import ./helpers { Stopped, place_of }
+import ./model_helpers { Caller, Small, Step, Steps, ending_of, selected }
 
 type Change =
   | unchanged

@@ -3,7 +3,8 @@
 import random
 import tasks
 import weave { Output, Selection }
-import ./model_helpers { Caller, Steps, Stopped, longer, selected }
+import ./helpers { Stopped }
+import ./model_helpers { Caller, Steps, longer, selected }
 
 // Fails the test if the work ever holds more than this many bytes.
 fn with_memory<R: Copy + Owned, E: Copy>(bytes: Int, work: concurrent fn() -> R fails E) -> R

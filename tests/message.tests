@@ -1,6 +1,15 @@
 // What a strict call prints when it fails.
 import weave { Group, LengthMismatch, Selection, TraceFailure }
 
+fn message(keys: List<Text>, places: List<Size>, returned: Size) -> Text {
+  "{LengthMismatch { group: Group { keys, places }, returned }}"
+}
+
+test message {
+  [], [4], 0                 => "the selection has 1 item, but the function returned 0"
+  ["ann", "2026"], [1, 4], 3 => `group "ann" / "2026" has 2 items, but the function returned 3`
+}
+
 // How a strict call fails if its function keeps just the first few items of each group.
 fn refusal<T: Copy>(selection: Selection<T>, kept: Size = 0) -> LengthMismatch {
   _ = selection.apply(part => part.first_items(kept)) catch mismatch { return mismatch }

@@ -3,6 +3,7 @@
 // their own files.
 import random
 import weave { LengthMismatch, TraceFailure }
+import ./helpers { Stopped }
 
 // With so few values, tests match often and keys collide.
 pub type Small = Int where 0 <= it <= 7
@@ -20,8 +21,6 @@ pub type Steps = List<Step> where it.size <= 4
 
 // Generated lists are mostly short, and then little is left after a few steps.
 pub const longer: List<Int> = List.filled_by(60, place => place * 7 % 12)
-
-pub data Stopped { part: List<Int> }
 
 // The state of a user's closures. The package and the model each get their own, so they only agree
 // if they make the same calls in the same order.

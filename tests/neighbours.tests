@@ -1,7 +1,6 @@
 // Examples of matches that bring their neighbours along.
 import weave { Group, Output, Selection }
-
-data Stopped {}
+import ./helpers { Stopped }
 
 fn is_capital(letter: Char) -> Bool { letter is 'A'..='Z' }
 
@@ -67,7 +66,7 @@ test "a test may fail on a neighbour, and isn't asked again" {
     asked.push(letter)
     if letter == 'b' { fail Stopped {} }
     is_capital(letter)
-  }, after: 2) fails Stopped {}
+  }, after: 2) fails Stopped { .. }
 
   expect asked == "aXb".char_list()
 }

@@ -1,4 +1,5 @@
-// The examples in README.md, as they're written there.
+// The examples in README.md, as they're written there. Its table of policies is among the cases of
+// dots_replaced, in select_and_apply.tests.
 import weave
 
 test "the first example" {
@@ -21,21 +22,6 @@ test "following items through a sort" {
   rows = weave.numbered(["pear", "fig", "date"])
   sorted = weave.select(rows).range(1).apply(part => part.sorted_by(row => row.item))
   expect sorted.items.map(row => row.place) == [0, 2, 1]
-}
-
-fn dots_replaced(digits: Str, policy: weave.Policy) -> Text {
-  letters = "a.b.c.d.e".char_list()
-  dots = weave.select(letters).matching(c => c == '.')
-  dots.apply(_ => digits.char_list(), close: policy, grow: policy).items.map(c => "{c}").join("")
-}
-
-test dots_replaced {
-  "12", :first      => "abc1d2e"
-  "12", :last       => "a1b2cde"
-  "12", :evenly     => "a1bc2de"
-  "123456", :first  => "a123b4c5d6e"
-  "123456", :last   => "a1b2c3d456e"
-  "123456", :evenly => "a12b3c45d6e"
 }
 
 test "the traced playlist" {

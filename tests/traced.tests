@@ -1,7 +1,6 @@
 // Examples of the traced call.
 import weave { Group, LengthMismatch, Output, Selection, TraceFailure, Traced }
-
-data Stopped {}
+import ./helpers { Stopped, place_of }
 
 // Reads outputs such as "b[2] c[0,2] p[]", each of which has its sources in brackets.
 fn parse_outputs(answer: Str) -> List<Output<Text>> {
@@ -56,11 +55,7 @@ test "a repeated item's copies share its place and its source" {
 test "a sort moves items among the open places" {
   traced = edit_playlist("c X a Y c Z b", "a[1] b[3] b[3] c[0,2]")
   expect traced.items.join(" ") == "a X b b Y Z c"
-  places = traced.origins.map(origin => match origin {
-    :kept(place) | :made(place, _, _) => place
-  })
-
-  expect places == [0, 1, 2, 2, 3, 5, 6]
+  expect traced.origins.map(place_of) == [0, 1, 2, 2, 3, 5, 6]
   expect traced.sources == [[2], [1], [6], [6], [3], [5], [0, 4]]
 }
 
@@ -243,7 +238,7 @@ test "a traced function isn't run when nothing is selected" {
 }
 
 test "a traced function's own failure passes through" {
-  expect by_customer().apply_traced(_ => fail Stopped {}) fails Stopped {}
+  expect by_customer().apply_traced(_ => fail Stopped {}) fails Stopped { .. }
 }
 
 // Fails in one of three ways, or else changes nothing.
@@ -270,7 +265,7 @@ test "either call's function may make either call, whose failure passes through"
   group = Group { keys: [], places: [1, 2] }
   expect nested(0, is_traced) fails TraceFailure { group, reason: :would_close(place: 1) }
   expect nested(1, is_traced) fails LengthMismatch { group, returned: 0 }
-  expect nested(2, is_traced) fails Stopped {}
+  expect nested(2, is_traced) fails Stopped { .. }
   expect nested(3, is_traced) == report
 }
 

@@ -1,8 +1,8 @@
 // Compares the traced call with a slow model of its rules, and checks its promises.
 import random
 import weave { Group, Origin, Output, Selection, TraceFailure }
-import ./helpers { place_of }
-import ./model_helpers { Caller, Small, Steps, Stopped, ending_of, longer, selected }
+import ./helpers { Stopped, place_of }
+import ./model_helpers { Caller, Small, Steps, ending_of, longer, selected }
 
 // Which sources the function names. It picks them by chance, so it keeps state.
 type Habit =

@@ -1,9 +1,10 @@
+// Examples of selecting, and of apply.
 import sim
 import tasks
+import weave { Group, LengthMismatch, Policy, Selection, numbered, select }
+import ./helpers { Stopped, place_of }
 
 fn is_even(number: Int) -> Bool { number % 2 == 0 }
-
-data Stopped {}
 
 test "only the matching items are sorted" {
   woven = select([8, 7, 4, 3, 6, 1]).matching(is_even).apply(part => part.sorted())
@@ -50,8 +51,8 @@ test "a call is strict about lengths" {
 }
 
 test "the caller's own failures pass through" {
-  expect select([1]).matching(_ => fail Stopped {}) fails Stopped {}
-  expect select([1]).apply(_ => fail Stopped {}) fails Stopped {}
+  expect select([1]).matching(_ => fail Stopped {}) fails Stopped { .. }
+  expect select([1]).apply(_ => fail Stopped {}) fails Stopped { .. }
 }
 
 data Sale { customer: Text, amount: Int }
@@ -106,15 +107,6 @@ test "a strict call names the first offending group, and runs no later one" {
   }) fails LengthMismatch { group: Group { keys: ["ann"], places: [1, 4, 5] }, returned: 2 }
 
   expect call_count == 2
-}
-
-fn message(keys: List<Text>, places: List<Size>, returned: Size) -> Text {
-  "{LengthMismatch { group: Group { keys, places }, returned }}"
-}
-
-test message {
-  [], [4], 0                 => "the selection has 1 item, but the function returned 0"
-  ["ann", "2026"], [1, 4], 3 => `group "ann" / "2026" has 2 items, but the function returned 3`
 }
 
 fn reversed_between(start: Int, end: Int) -> List<Int> {
@@ -174,27 +166,35 @@ test "the function may make a selection of its own" {
   expect amounts(woven.items) == [5, 4, -2, 7, 1, 10]
 }
 
-// Replaces the three dots in "a.b.c.d" with some digits.
-fn dots_replaced(digits: Str, close: Policy, grow: Policy) -> Text {
-  letters = "a.b.c.d".char_list()
+// Replaces the dots in a text with some digits.
+fn dots_replaced(text: Str, digits: Str, close: Policy, grow: Policy) -> Text {
+  letters = text.char_list()
   woven = select(letters).matching(c => c == '.').apply(_ => digits.char_list(), close, grow)
   woven.items.map(c => "{c}").join("")
 }
 
 test dots_replaced {
-  "12", :first, :refuse      => "ab1c2d"
-  "12", :last, :refuse       => "a1b2cd"
-  "1", :evenly, :refuse      => "a1bcd"
-  "", :last, :refuse         => "abcd"
-  "12345", :refuse, :first   => "a123b4c5d"
-  "12345", :refuse, :last    => "a1b2c345d"
-  "123456", :refuse, :evenly => "a12b34c56d"
-  "123", :evenly, :first     => "a1b2c3d"
+  "a.b.c.d", "12", :first, :refuse        => "ab1c2d"
+  "a.b.c.d", "12", :last, :refuse         => "a1b2cd"
+  "a.b.c.d", "1", :evenly, :refuse        => "a1bcd"
+  "a.b.c.d", "", :last, :refuse           => "abcd"
+  "a.b.c.d", "12345", :refuse, :first     => "a123b4c5d"
+  "a.b.c.d", "12345", :refuse, :last      => "a1b2c345d"
+  "a.b.c.d", "123456", :refuse, :evenly   => "a12b34c56d"
+  "a.b.c.d", "123", :evenly, :first       => "a1b2c3d"
+
+  // These are the table in README.md.
+  "a.b.c.d.e", "12", :first, :first       => "abc1d2e"
+  "a.b.c.d.e", "12", :last, :last         => "a1b2cde"
+  "a.b.c.d.e", "12", :evenly, :evenly     => "a1bc2de"
+  "a.b.c.d.e", "123456", :first, :first   => "a123b4c5d6e"
+  "a.b.c.d.e", "123456", :last, :last     => "a1b2c3d456e"
+  "a.b.c.d.e", "123456", :evenly, :evenly => "a12b3c45d6e"
 }
 
 test "allowing one direction doesn't allow the other" {
-  expect dots_replaced("1234", :last, :refuse) fails LengthMismatch { returned: 4, .. }
-  expect dots_replaced("12", :refuse, :last) fails LengthMismatch { returned: 2, .. }
+  expect dots_replaced("a.b.c.d", "1234", :last, :refuse) fails LengthMismatch { returned: 4, .. }
+  expect dots_replaced("a.b.c.d", "12", :refuse, :last) fails LengthMismatch { returned: 2, .. }
 }
 
 test "one group can close while another grows" {
@@ -249,7 +249,7 @@ test "a key is asked for once for each item, so it may keep state" {
 }
 
 test "a key's own failure passes through" {
-  expect select([1]).group_by(n => if n == 1 { fail Stopped {} } else { n }) fails Stopped {}
+  expect select([1]).group_by(n => if n == 1 { fail Stopped {} } else { n }) fails Stopped { .. }
 }
 
 data Manager { name: Text? }
@@ -311,11 +311,7 @@ test "one group can close evenly while another grows evenly" {
     }, close: :evenly, grow: :evenly)
 
   expect woven.items == "1342567".char_list()
-  places = woven.origins.map(origin => match origin {
-    :kept(place) | :made(place, _, _) => place
-  })
-
-  expect places == [0, 1, 1, 2, 3, 3, 5]
+  expect woven.origins.map(place_of) == [0, 1, 1, 2, 3, 3, 5]
 }
 
 test "an inner key is asked group by group, and isn't asked again once it fails" {
@@ -324,7 +320,7 @@ test "an inner key is asked group by group, and isn't asked again once it fails"
     asked.push(n)
     if n == 2 { fail Stopped {} }
     n
-  }) fails Stopped {}
+  }) fails Stopped { .. }
 
   expect asked == [1, 3, 2]
 }

@@ -1,13 +1,6 @@
 #!/bin/sh
 # Checks what another project can call.
-set -eu
-
-package=$PWD
-project=$(mktemp -d)
-trap 'rm -rf "$project"' EXIT
-cd "$project"
-mkdir src
-head -n 1 "$package/package.stet" > package.stet
+. test/new-project.inc
 
 cat > src/main.stet <<'END'
 import me/weave
@@ -18,8 +11,6 @@ fn main() {
   Console.print("{woven.groups[0].passing(woven.items, n => n > 0)}")
 }
 END
-
-stet add "$package" me/weave > added.txt 2>&1 || { cat added.txt; exit 1; }
 
 # The proof that nothing panics takes each `require` as given. So a user may only be offered the
 # functions that README.md describes, and only range may ask anything of its caller. An alias such

@@ -1,14 +1,7 @@
 #!/bin/sh
 # Releases a program that says `must not panic`, as a user would. It needs a project of its own,
 # since a program checks a package's generic code again for its own types and closures.
-set -eu
-
-package=$PWD
-project=$(mktemp -d)
-trap 'rm -rf "$project"' EXIT
-cd "$project"
-mkdir src
-head -n 1 "$package/package.stet" > package.stet
+. test/new-project.inc
 
 cat > src/main.stet <<'END'
 must not panic
@@ -108,8 +101,6 @@ fn main() {
   }
 }
 END
-
-stet add "$package" me/weave > added.txt 2>&1 || { cat added.txt; exit 1; }
 
 # A guard that only claims rule out might pass here, and still stop a program with other closures.
 if grep "unproved guard" added.txt; then exit 1; fi

@@ -1,25 +1,87 @@
 # weave
-A Stet package that runs any list function on just some of a list's items, or on each group separately, and weaves the output back among the items that were left alone.
+weave is a Stet package for changing part of a list. You select some of the items, and give it any function from a list to a list. It runs the function on just those items, or on each group of them separately, and weaves the output back among the items that you left alone. So you can sort only a playlist's unplayed songs, or keep running totals for each customer without reordering a report's rows.
 
-Add it with `stet add PATH/TO/weave me/weave`, and write `import me/weave`. demo/main.stet sorts a playlist's unplayed songs and totals a report by customer: `stet run demo/main.stet`.
+## A first program
+Make a project and add the package, where `PATH/TO/weave` is this folder:
 
-```stet
-numbers = [8, 7, 4, 3, 6, 1]
-evens = weave.select(numbers).matching(n => n % 2 == 0)
-expect evens.apply(part => part.sorted()).items == [4, 7, 6, 3, 8, 1]
-
-// Reverse the first two even numbers, and separately the first two odd ones.
-pairs = weave.select(numbers).group_by(n => n % 2).range(0, 2)
-expect pairs.apply(part => part.reversed()).items == [4, 3, 8, 7, 6, 1]
-
-// Add the even numbers' total after the last of them.
-woven = evens.apply(part => part + [part.sum()], grow: :last)
-expect woven.items == [8, 7, 4, 3, 6, 18, 1]
-expect woven.origins[5] == :made(place: 4, group: 0, output: 3)
-expect woven.origins[6] == :kept(place: 5)
+```sh
+stet new playlist tool empty
+cd playlist
+stet add PATH/TO/weave me/weave
 ```
 
+Put this in src/main.stet. It sorts the unplayed songs, and leaves the played ones where they are.
+
+```stet file=src/main.stet
+import me/weave
+
+data Song { title: Text, is_played: Bool = false }
+
+fn main() {
+  songs = [
+    Song { title: "Waterloo" },
+    Song { title: "Jolene", is_played: true },
+    Song { title: "Respect" },
+    Song { title: "Africa", is_played: true },
+    Song { title: "Heroes" },
+  ]
+
+  playlist = weave.select(songs)
+    .matching(song => not song.is_played)
+    .apply(unplayed => unplayed.sorted_by(song => song.title))
+
+  for song in playlist.items {
+    note = if song.is_played { " (played)" } else { "" }
+    Console.print("{song.title}{note}")
+  }
+}
+```
+
+Then `stet run` prints:
+
+```text
+Heroes
+Jolene (played)
+Respect
+Africa (played)
+Waterloo
+```
+
+## Choosing `apply` or `apply_traced`
+Use `apply` when your function returns as many items as it was given, as a sort or a running total does. The output fills the selected places in order. If it's longer or shorter the call fails, unless you give [a policy](#when-lengths-differ) for which places close or grow. A policy goes by lengths alone, so if you drop an item, the place that closes needn't be that item's.
+
+Use `apply_traced` to drop, repeat or merge items without moving the rest, or to learn which items made an output. Your function names each output's *sources*, so dropping an item closes that item's own place:
+
+```stet
+// Drop b from a playlist whose small letters are selected.
+playlist = "aaXbYc".char_list()
+edited = weave.select(playlist)
+  .matching(song => song is 'a'..='z')
+  .apply_traced(part => {
+    wanted = weave.numbered(part).filter(row => row.item != 'b')
+    wanted.map(row => weave.Output { item: row.item, sources: [row.place] })
+  }, may_close: true)
+
+expect edited.items == "aaXYc".char_list()
+```
+
+This folder has longer programs for both. `stet run demo/main.stet` uses `apply` on a playlist and a report, and `stet run demo/traced.stet` uses `apply_traced`.
+
+## What's proved, in short
+For lists of Int, it's proved that:
+- The items that you didn't select keep their values and their order.
+- Everything that your function returns is in the result once, in order, and in the place that your policy or sources give it.
+- A function that changes nothing gives back the original list.
+- The result says truthfully where each item came from, and a refused call names the first offending group.
+- The package doesn't panic, unless you give it a bad range or memory runs out.
+
+Other types of item, the wording of failures, default arguments, and time and memory are only tested. The [last section](#whats-proved-in-full) has the full list, with its exceptions.
+
+That's enough to start with. The rest of this page has the fine points.
+
 ## Selecting
+A *place* is a position in the original list, counted from 0.
+
 | Call | What it does |
 |-|-|
 | `weave.select(items)` | Selects the whole list, as one group. |
@@ -27,12 +89,12 @@ expect woven.origins[6] == :kept(place: 5)
 | `.range(start, end)` | Keeps each group's items from `start` up to but not including `end`, counting within the group from 0. `end` may be left out, or be past the group's end. It panics unless `0 <= start <= end`. |
 | `.group_by(key)` | Splits each group by a key, which can be any value that a Map takes and a string can show. Put an optional key in a tuple or a `data` record. |
 | `.apply(function, close, grow)` | Runs the function once on each group, and returns the new `items`, their `origins` and the `groups`. |
-| `.apply_traced(function, may_close, may_grow)` | The same, for a function that names each output's sources. It also returns their places, as `sources`. |
+| `.apply_traced(function, may_close, may_grow)` | Does the same for a function that names each output's sources, and also returns their places, as `sources`. |
 
-Chain these in any order to nest them. A selection can be kept and used again, and the original list never changes. No group is empty, so if nothing is selected the function isn't run. If your test, key or function fails, the call fails in the same way.
+Chain `matching`, `range` and `group_by` in any order to nest them. A selection can be kept and used again, and the original list never changes. No group is empty, so if nothing is selected the function isn't run. If your test, key or function fails, the call fails in the same way.
 
-## Neighbours
-Give `matching` a count `before` or `after`, and each item that passes brings along that many of the items directly before or after it, whether or not they pass.
+### Neighbours
+Give `matching` a count `before` or `after`, and each item that passes brings along that many of the items directly before or after it, whether or not they pass. `stet run demo/neighbours.stet` drops a song with its introduction in this way.
 
 ```stet
 // Reverse X along with the one letter before it and the two after it.
@@ -42,12 +104,10 @@ expect near.groups[0].places == [1, 2, 3, 4]
 expect near.apply(part => part.reversed()).items == "adcXbe".char_list()
 ```
 
-demo/neighbours.stet drops a song with its introduction, and refunds a payment with its fee: `stet run demo/neighbours.stet`.
-
 - Both counts are 0 unless you give them. A count of 0 or less adds nothing on its side, and one that reaches past the end of the list stops there.
 - A neighbour brings no neighbours of its own, unless it passes too. In every other way it's a selected item like the rest.
 - An item that's near several matches is selected once. Separate stretches stay in one group, in their original order.
-- The test is asked once about each item, just as it is with no counts. Time and memory grow in proportion to the list, however large the counts are.
+- The test is asked once about each item, just as it is with no counts.
 
 Distance is counted in places of the original list, even in a nested selection. There, **a match only brings neighbours from its own group.** An item that an earlier step left out, or put in another group, counts toward the distance but isn't brought along. To bring neighbours whatever their keys, call `matching` before `group_by`.
 
@@ -65,7 +125,7 @@ expect statement.items == [("ann", "refunded"), ("bo", "train"), ("ann", "refund
 ```
 
 ## When lengths differ
-The output goes into its group's places in order. `close` says what happens if it's shorter, and `grow` if it's longer. Here the dots of `a.b.c.d.e` are replaced by digits:
+In `apply`, the output goes into its group's places in order. `close` says what happens if it's shorter, and `grow` if it's longer. Here the dots of `a.b.c.d.e` are replaced by digits:
 
 | Policy | `close`, given `12` | `grow`, given `123456` |
 |-|-|-|
@@ -81,10 +141,8 @@ That message is one line. It has each key's text in double quotes, outermost fir
 
 If your function calls `apply` itself, a mismatch from that inner call passes through unchanged. Its `places` count within the part that your function was given, and its `keys` leave out the outer group's. Chain the selections instead, to have the group named in full.
 
-A policy goes by lengths alone. If your function drops an item, the place that closes is the policy's choice, and needn't be that item's. A traced call closes that item's own place.
-
 ## Where each item came from
-A *place* is a position in the original list. `origins[i]` is `:kept(place)` if `items[i]` wasn't selected. Otherwise it's `:made(place, group, output)`: item number `output` of what the function returned for `groups[group]`, which was put in `place`.
+`origins[i]` is `:kept(place)` if `items[i]` wasn't selected. Otherwise it's `:made(place, group, output)`: item number `output` of what the function returned for `groups[group]`, which was put in `place`.
 
 The package can't see into your function. To learn which item a sort put where, make a traced call, or number the items first:
 
@@ -95,20 +153,7 @@ expect sorted.items.map(row => row.place) == [0, 2, 1]
 ```
 
 ## Traced calls
-Use `apply_traced` to drop, repeat or merge items without moving the rest, or to see which items made an output. Your function gets each group's items as it does from `apply`, and returns a list of `weave.Output { item, sources }`. The *sources* are none, one or several of the items that it was given, numbered from 0. The first one named is the output's *lead*.
-
-```stet
-// Drop b from a playlist whose small letters are selected.
-playlist = "aaXbYc".char_list()
-edited = weave.select(playlist)
-  .matching(song => song is 'a'..='z')
-  .apply_traced(part => {
-    wanted = weave.numbered(part).filter(row => row.item != 'b')
-    wanted.map(row => weave.Output { item: row.item, sources: [row.place] })
-  }, may_close: true)
-
-expect edited.items == "aaXYc".char_list()
-```
+Your function gets each group's items as it does from `apply`, and returns a list of `weave.Output { item, sources }`. The sources are none, one or several of the items that it was given, numbered from 0. The first one named is the output's *lead*.
 
 ```stet
 // Merge each customer's rows into their sum.
@@ -123,8 +168,6 @@ report = weave.select(sales)
 expect report.items == [("ann", 33), ("bo", 12)]
 expect report.sources == [[0, 2, 4], [1, 3]]
 ```
-
-demo/traced.stet has a longer playlist and report: `stet run demo/traced.stet`.
 
 The result is a `Traced`, whose `items`, `origins` and `groups` mean what they do for `apply`. `sources[i]` has the sources of `items[i]` as places in the original list, in the order named, repeats included. An unselected item's only source is its own place.
 
@@ -148,7 +191,7 @@ A place *closes* if it gets no output, and *grows* if it gets several. Neither i
 A bad source fails the call whatever you allowed, and within a group it comes before a refusal. The message names the group as a `LengthMismatch` does. Your function's own failure passes through unchanged, even if it's from an inner `apply` or `apply_traced`.
 
 ## Time and memory
-Beyond what your function uses, time and memory grow in proportion to the list and the output. That includes the result's `groups`, and a traced call's sources.
+Beyond what your function uses, time and memory grow in proportion to the list and the output. That includes the result's `groups` and a traced call's sources, and it holds however large `before` and `after` are.
 
 - Your function's own memory counts for one group at a time. After that, only what it returned counts, however long those lists once were. So it may copy a large catalog and `retain` one entry, whether for its outputs or for an output's sources.
 - What an item holds inside itself is your own affair. If an item is or has a list or a text with spare room, the call may keep that room for every group. Call `shrink_to_fit` on such a list, or `copy` the item, before you return it.
@@ -166,7 +209,7 @@ export fn with_evens_replaced(numbers: [Int], others: [Int]) -> List<Int> fails 
 }
 ```
 
-## What's proved
+## What's proved, in full
 These rules are proved for calls that end, on lists of Int, with keys that are Int or Text. Your function may fail, or keep state as a shuffle does. [Where the proofs stop](#where-the-proofs-stop) has the exceptions.
 
 **Selecting**
@@ -197,8 +240,6 @@ These rules are proved for calls that end, on lists of Int, with keys that are I
 **Panics**
 - Nothing in the package panics, unless a range breaks `0 <= start <= end` or memory runs out. A range's bounds are checked at run time, unless your program proves them.
 
-proofs/ has the proofs that aren't beside the code, and proved.stet is their root.
-
 ### Where the proofs stop
 The proofs of which items are selected, and how they're grouped and named, need a test or a key whose answer depends on the item alone. It may fail, but it can't keep state or use a port, such as the clock. Ones that keep state are only tested.
 
@@ -210,3 +251,8 @@ These are only tested too:
 - That memory doesn't depend on how long your function's lists once were. tests/memory.tests runs both calls under a memory limit, with spare room in their outputs and sources, and `group_by` with spare room in its keys.
 - That a program which says `must not panic` can use the package, and only has to prove its own code, including its ranges and closures. test/must-not-panic.sh releases one.
 - That `range` is the only function that asks anything of its caller, which the proof about panics relies on. test/interface.sh lists what another project can call.
+
+### Running the proofs
+In this folder, `stet prove proved.stet` proves the whole package. It leaves out the demos, and says so. The proofs that aren't beside the code are in proofs/.
+
+A plain `stet prove` covers the demos too, and prints `Not proved, since this program doesn't build their code` with some lines of grouping.stet and other files. **Those lines are proved.** "This program" is a demo, and the lines are proof steps inside calls that the demo doesn't make. proved.stet makes every call, so both commands prove them there.

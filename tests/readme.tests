@@ -1,22 +1,6 @@
-// The examples in README.md, as they're written there. Its table of policies is among the cases of
-// dots_replaced, in select_and_apply.tests.
+// The examples in README.md, as they're written there. test/readme.sh runs its first program, and
+// its table of policies is among the cases of dots_replaced, in select_and_apply.tests.
 import weave
-
-test "the first example" {
-  numbers = [8, 7, 4, 3, 6, 1]
-  evens = weave.select(numbers).matching(n => n % 2 == 0)
-  expect evens.apply(part => part.sorted()).items == [4, 7, 6, 3, 8, 1]
-
-  // Reverse the first two even numbers, and separately the first two odd ones.
-  pairs = weave.select(numbers).group_by(n => n % 2).range(0, 2)
-  expect pairs.apply(part => part.reversed()).items == [4, 3, 8, 7, 6, 1]
-
-  // Add the even numbers' total after the last of them.
-  woven = evens.apply(part => part + [part.sum()], grow: :last)
-  expect woven.items == [8, 7, 4, 3, 6, 18, 1]
-  expect woven.origins[5] == :made(place: 4, group: 0, output: 3)
-  expect woven.origins[6] == :kept(place: 5)
-}
 
 test "following items through a sort" {
   rows = weave.numbered(["pear", "fig", "date"])

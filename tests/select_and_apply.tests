@@ -22,6 +22,22 @@ test "a selection can be kept, narrowed and used again" {
   expect evens.apply(part => part.reversed()).items == [6, 7, 4, 3, 8, 1]
 }
 
+test "a selection can be sorted, nested and grown" {
+  numbers = [8, 7, 4, 3, 6, 1]
+  evens = select(numbers).matching(n => n % 2 == 0)
+  expect evens.apply(part => part.sorted()).items == [4, 7, 6, 3, 8, 1]
+
+  // Reverse the first two even numbers, and separately the first two odd ones.
+  pairs = select(numbers).group_by(n => n % 2).range(0, 2)
+  expect pairs.apply(part => part.reversed()).items == [4, 3, 8, 7, 6, 1]
+
+  // Add the even numbers' total after the last of them.
+  woven = evens.apply(part => part + [part.sum()], grow: :last)
+  expect woven.items == [8, 7, 4, 3, 6, 18, 1]
+  expect woven.origins[5] == :made(place: 4, group: 0, output: 3)
+  expect woven.origins[6] == :kept(place: 5)
+}
+
 test "an inner test only sees what the outer one selected" {
   var seen = List<Int>()
   _ = select([1, 2, 3, 4]).matching(is_even).matching(number => {

@@ -68,6 +68,7 @@ proof fn is_the_original(items: [Int], origins: [Origin], selection: Selection<I
     every rank, place in group.places { origins.has(:made(place, number, rank)) }
   }
 
+  // So every place has an origin, and they're in order.
   prove every place in 0..size {
     any origin in origins { place_of(origin) == place }
   }

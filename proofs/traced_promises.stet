@@ -27,6 +27,7 @@ pub fn trace_in_turn(
 
   spec groups = selection.groups
   spec parts = groups.map(group => group.places.map(place => selection.items[place]))
+  spec rules_due = answers.map(outputs => Answer { outputs })
 
   // The function gets each group's items once and in order, until the call ends.
   claim given.is_prefix_of(parts) and if succeeds { given == parts }
@@ -35,9 +36,7 @@ pub fn trace_in_turn(
 
   // Every unselected item and every output is there once, in the place that the leads give it.
   claim if succeeds {
-    is_layout(result.origins, selection.items.size, groups, answers.map(outputs => Answer {
-      outputs,
-    }))
+    is_layout(result.origins, selection.items.size, groups, rules_due)
   }
 
   // The origins and the sources are true.
